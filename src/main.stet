@@ -1,0 +1,3 @@
+import ./stakes
+
+fn main() {}

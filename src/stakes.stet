@@ -1,0 +1,115 @@
+// Who pays whom after a jolt.
+import ./floors { Announcements, Floor, Leans, count_leaning, max_bid }
+
+// A loser pays its bid, and one more tile to each of at most two honest winners.
+pub const max_loss = max_bid + 2
+
+// All that was said and done in one jolt.
+pub data Jolt { said: Announcements, leans: Leans }
+
+pub type Outcome = won | lost | unopposed
+
+pub fn Jolt.outcome(self, floor: Floor) -> Outcome {
+  match count_leaning(@leans, @leans[Int(floor)]) {
+    1 | 2 => :won
+    3 | 4 => :lost
+    else => :unopposed
+  }
+}
+
+pub fn Jolt.told_truth(self, floor: Floor) -> Bool { @said[Int(floor)].side == @leans[Int(floor)] }
+
+pub fn Jolt.bid(self, floor: Floor) -> Int { @said[Int(floor)].bid }
+
+// Returns the total of the losers' bids.
+pub fn Jolt.pot(self) -> Int {
+  Floor.all.sum(floor => if @outcome(floor) is :lost { @bid(floor) } else { 0 })
+}
+
+// Two winners split the pot in proportion to their bids. The smaller share is rounded down, but
+// never to nothing. Between equal bids, an odd tile falls to the lower floor.
+fn Jolt.share(self, winner: Floor) -> Int {
+  other =
+    Floor.all.first_where(floor => floor != winner and @outcome(floor) is :won) else return @pot()
+  mine = @bid(winner)
+  theirs = @bid(other)
+  smaller_share = max(1, @pot() * min(mine, theirs) / (mine + theirs))
+  is_senior = mine > theirs or (mine == theirs and Int(winner) < Int(other))
+  if is_senior { @pot() - smaller_share } else { smaller_share }
+}
+
+fn Jolt.is_honest_winner(self, floor: Floor) -> Bool {
+  @outcome(floor) is :won and @told_truth(floor)
+}
+
+// Returns the extra that a floor earns by winning after telling the truth: a tile from each loser.
+pub fn Jolt.honesty_bonus(self, floor: Floor) -> Int {
+  if not @is_honest_winner(floor) { return 0 }
+  Floor.all.count(other => @outcome(other) is :lost)
+}
+
+// Returns the tiles that a floor gains, which are negative for a loss.
+pub fn Jolt.gain(self, floor: Floor) -> Int {
+  match @outcome(floor) {
+    :won => @share(floor) + @honesty_bonus(floor)
+    :lost => -@bid(floor) - Floor.all.count(other => @is_honest_winner(other))
+    :unopposed => 0
+  }
+}
+
+pub spec fn total_gain(jolt: Jolt) -> Int {
+  jolt.gain(:ground) + jolt.gain(:second) + jolt.gain(:third) + jolt.gain(:fourth) + jolt.gain(:top)
+}
+
+spec fn take_from_pot(jolt: Jolt, floor: Floor) -> Int {
+  if jolt.outcome(floor) is :won { jolt.share(floor) } else { 0 }
+}
+
+spec fn split_is_exact(jolt: Jolt, a: Floor, b: Floor) -> Bool {
+  if a != b and jolt.outcome(a) is :won and jolt.outcome(b) is :won {
+    jolt.share(a) + jolt.share(b) == jolt.pot()
+  } else {
+    true
+  }
+}
+
+proof fn two_winners_empty_the_pot(jolt: Jolt, a: Floor, b: Floor) {
+  claim split_is_exact(jolt, a, b) by { cases a, b }
+}
+
+proof fn winners_empty_the_pot(jolt: Jolt) {
+  claim take_from_pot(jolt, :ground)
+      + take_from_pot(jolt, :second)
+      + take_from_pot(jolt, :third)
+      + take_from_pot(jolt, :fourth)
+      + take_from_pot(jolt, :top)
+    == jolt.pot()
+  prove every a: Floor, b: Floor { split_is_exact(jolt, a, b) } by {
+    two_winners_empty_the_pot(jolt, a, b)
+  }
+}
+
+pub proof fn tiles_only_change_hands(jolt: Jolt) {
+  claim total_gain(jolt) == 0
+
+  winners_empty_the_pot(jolt)
+}
+
+// This counts the leans itself, so that it doesn't rely on `outcome`.
+pub proof fn the_crowd_pays(jolt: Jolt, floor: Floor) {
+  spec against = jolt.leans.count(lean => lean != jolt.leans[Int(floor)])
+  spec bid = jolt.said[Int(floor)].bid
+  claim if against >= 3 { jolt.gain(floor) > 0 }
+  claim if 1 <= against <= 2 { -bid - against <= jolt.gain(floor) <= -bid }
+  claim if against == 0 { jolt.gain(floor) == 0 }
+}
+
+// With the same bids and leans, a winner who told the truth gets more than one who lied.
+pub proof fn honesty_pays(honest: Jolt, lying: Jolt, floor: Floor) {
+  require honest.leans == lying.leans
+  require every at in 0..5 { honest.said[at].bid == lying.said[at].bid }
+  require honest.said[Int(floor)].side == honest.leans[Int(floor)]
+  require lying.said[Int(floor)].side != lying.leans[Int(floor)]
+
+  claim if lying.gain(floor) > 0 { honest.gain(floor) >= lying.gain(floor) + 3 }
+}
