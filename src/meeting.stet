@@ -1,0 +1,77 @@
+// The state of a game. All of it is public knowledge: a lean only gets here once it has happened.
+import arrays
+import ./floors { Announcement, Announcements, Floor, Leans }
+import ./stakes { Jolt, max_loss }
+
+pub const jolt_count = 12
+pub const starting_tiles = 100
+
+pub data Speech { floor: Floor, said: Announcement }
+
+pub type Meeting {
+  pub readonly tiles: [Int; 5] = [starting_tiles; 5],
+  pub readonly speeches: List<Speech> = [],  // Every announcement so far, in order.
+  pub readonly jolts: List<Jolt> = [],
+}
+  // The total never changes.
+  claim @tiles.sum() == 5 * starting_tiles
+  // Every floor can afford to lose every jolt that's left, so nobody ever runs short.
+  claim every held in @tiles { held >= max_loss * (jolt_count - @jolts.size) }
+  claim @jolts.size <= jolt_count
+  claim 5 * @jolts.size <= @speeches.size <= 5 * @jolts.size + 5
+
+pub fn Meeting.new() -> Meeting { Meeting {} }
+
+// The first word moves up a floor with each jolt. Jolts count from 0 here.
+pub fn opener(jolt_index: Size) -> Floor { Floor.all[jolt_index % 5] }
+
+pub fn Meeting.is_over(self) -> Bool { @jolts.size == jolt_count }
+
+pub fn Meeting.all_have_spoken(self) -> Bool { @speeches.size == 5 * @jolts.size + 5 }
+
+// Turns go up the building from the opener, and round to the ground. Returns none when it's time to
+// lean.
+pub fn Meeting.next_speaker(self) -> Floor? {
+  if @all_have_spoken() { return none }
+  Floor.all[(Int(opener(@jolts.size)) + @speeches.size) % 5]
+}
+
+// Returns the speeches about the coming jolt.
+pub fn Meeting.debate(self) -> [Speech] { @speeches[5 * @jolts.size..] }
+
+// Records the next speaker's announcement.
+pub fn Meeting.hear(edit self, said: Announcement) {
+  require not @is_over()
+  claim @tiles == old @tiles and @jolts == old @jolts
+
+  floor = @next_speaker() else panic("everyone has already spoken")
+  @speeches.push(Speech { floor, said })
+}
+
+// Returns what each floor said about the coming jolt.
+pub fn Meeting.announcements(self) -> Announcements {
+  require @all_have_spoken()
+
+  first = Int(opener(@jolts.size))
+  arrays.map(Floor.all, floor => @debate()[(Int(floor) + 5 - first) % 5].said)
+}
+
+// Records the jolt, and moves the tiles.
+pub fn Meeting.shake(edit self, leans: Leans) -> Jolt {
+  require @all_have_spoken() and not @is_over()
+  claim result == Jolt { said: (old self).announcements(), leans }
+  claim @jolts == old @jolts + [result]
+  claim every floor: Floor {
+    @tiles[Int(floor)] == old @tiles[Int(floor)] + result.gain(floor)
+  }
+
+  jolt = Jolt { said: @announcements(), leans }
+  proof stakes.tiles_only_change_hands(jolt)
+  prove every floor: Floor { jolt.gain(floor) >= -max_loss } by {
+    stakes.the_crowd_pays(jolt, floor)
+  }
+
+  @tiles = arrays.map(Floor.all, floor => @tiles[Int(floor)] + jolt.gain(floor))
+  @jolts.push(jolt)
+  jolt
+}
