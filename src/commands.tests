@@ -1,0 +1,27 @@
+test "an announcement may be long or short" {
+  expect parse(each("left 3", "l3", "  LEFT\t3 ", "L 3"))
+    == :announce(Announcement { side: :left, bid: 3 })
+  expect parse("r1") == :announce(Announcement { side: :right, bid: 1 })
+  expect parse("right 5") == :announce(Announcement { side: :right, bid: 5 })
+}
+
+test "a side alone is a lean" {
+  expect parse(each("left", "L")) == :lean(:left)
+  expect parse(each("Right ", "r")) == :lean(:right)
+}
+
+test "a bid is a whole number from 1 to 5" {
+  expect parse(each("l0", "l6", "left -1", "r 2.5", "r 3 4", "r 99999999999999999999999"))
+    == :bad_bid
+}
+
+test "anything else is unknown" {
+  expect parse(each("", "up 3", "3", "left right", "quit 3", "é3", "snail")) == :unknown
+  expect parse([255, 0, '3']) == :unknown
+}
+
+test "one subject is out of order" {
+  expect parse(each("nails", "What about a NAIL?", "left 3 nails")) == :unmentionable
+}
+
+test "no line is too strange to read" (line: List<u8>) { _ = parse(line) }
