@@ -1,0 +1,32 @@
+import ./examples { jolt_of }
+
+test "the payout names the crowd, the winners and the honest" {
+  expect payout(jolt_of("L1 L2 R1 L4 L5", "LLRLL"))
+    == "The left is crowded, and loses 12 tiles to you. Honesty earns you 4 more."
+  expect payout(jolt_of("R1 R1 R1 R1 R1", "LRRRL"))
+    == "The right is crowded, and loses 3 tiles to the ground floor and the top floor."
+  expect payout(jolt_of("L1 R1 R1 R1 L1", "LRRRL")).ends_with("Honesty earns each winner 3 more.")
+  expect payout(jolt_of("L1 R1 R1 R1 L1", "RRRRR")).starts_with("Nobody swung")
+}
+
+test "the sway is reported from the leans, and not from the announcements" {
+  expect movement(jolt_of("L1 L1 L1 L1 L1", "RLRLR"))
+    == "The building snakes perfectly. Sway: 1 inch to the right."
+}
+
+test "a caption has the word, the lean, the gain and the tiles" {
+  expect caption(jolt_of("L1 L2 L1 L4 L5", "LLRLL"), :third, 112)
+    == "You     said left,  leaned right  +12  (112)"
+}
+
+test "a tie shares a place" {
+  expect standings([90, 110, 110, 95, 95]) == """
+    Final count of tiles
+      1. Second floor  110
+      1. You           110
+      3. Fourth floor   95
+      3. Top floor      95
+      5. Ground floor   90
+         Total         500
+    """
+}
