@@ -1,3 +1,78 @@
-import ./stakes
+// Five Floors in Disagreement. This is the only module that reads or prints.
+import cli
+import io
+import random
+import ./commands { Command }
+import ./floors { Announcement, Side }
+import ./habits
+import ./meeting { Meeting, Speech }
+import ./report
 
-fn main() {}
+// Play one storey of a pagoda, and bluff the other four about which way you'll lean.
+data Options {
+  seed: Int?,  // hold the meeting with this number again
+}
+
+Options is cli.Cli { seed as "--seed N" }
+
+// Returns the next command that isn't dealt with here, or none if the player has left.
+fn ask(edit input: io.Reader, question: Str) -> Command? {
+  loop {
+    Console.print(question)
+    match commands.parse(try input.read_line()) {
+      :quit => return none
+      :help => Console.print(report.rules())
+      :unmentionable => Console.print("There is a long silence. The pillar writes nothing down.")
+      other => return other
+    }
+  }
+}
+
+fn ask_announcement(edit input: io.Reader) -> Announcement? {
+  loop {
+    match try ask(edit input, "Your announcement? (left or right, and 1 to 5 tiles)") {
+      :announce(said) => return said
+      :lean(side) => Console.print("An opinion needs tiles behind it, as in \"{side} 2\".")
+      :bad_bid => Console.print("The standing orders allow a bid of 1, 2, 3, 4 or 5 tiles.")
+      else => Console.print("The pillar cannot minute that. Try \"left 2\", or \"help\".")
+    }
+  }
+}
+
+fn ask_lean(edit input: io.Reader) -> Side? {
+  loop {
+    match try ask(edit input, "Which way do you really lean? (left or right)") {
+      :lean(side) => return side
+      :announce(_) | :bad_bid => Console.print("Bidding has closed. Just a side, please.")
+      else => Console.print("Upright is not on the agenda. Try \"left\", \"right\" or \"help\".")
+    }
+  }
+}
+
+// Returns when the last jolt is over, or the player leaves.
+fn play(edit meeting: Meeting, seed: Int) {
+  var input = io.stdin(), rng = random.stream(seed, 0)
+  while not meeting.is_over() {
+    Console.print("\n{report.heading(meeting)}")
+    while meeting.next_speaker() is some(floor) {
+      said =
+        habits.announcement(meeting, floor, edit rng) else ask_announcement(edit input) else return
+      meeting.hear(said)
+      Console.print(report.speech_line(Speech { floor, said }))
+    }
+
+    yours = ask_lean(edit input) else return
+    jolt = meeting.shake(habits.leans(meeting, yours))
+    Console.print("\n{report.aftermath(jolt, meeting.tiles)}")
+  }
+}
+
+fn main() -> u8 {
+  options = cli.read<Options>("five-floors") catch e { return cli.report(e) }
+  seed = options.seed else (1 + Random.below(999_999))
+  var meeting = Meeting.new()
+  Console.print(report.opening(seed))
+  play(edit meeting, seed) catch e { return io.report(2, "five-floors: {e}") }
+  Console.print("\n{report.standings(meeting.tiles)}")
+  0
+}

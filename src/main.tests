@@ -1,0 +1,61 @@
+// These tests run the real main on a simulated machine.
+import server/scenarios { becomes_true, run_command, start_command }
+
+fn with_game(scene: fn()) { scenarios.run(main, autostart: false, scene) }
+
+fn transcript(input: Str, seed: Int = 7) -> Text {
+  result = run_command("--seed {seed}", input: input)
+  expect result.exit_code == 0 and result.stderr == ""
+  result.stdout
+}
+
+test "a game has twelve jolts, and ends with the count" with scenarios {
+  with_game(() => {
+    output = transcript("left 2\nright\n".repeat(13))
+    expect output.count("Sway: ") == 12
+    expect output.contains("Total         500\n")
+  })
+}
+
+test "a seed repeats a game" with scenarios {
+  with_game(() => {
+    input = "r4\nl\n".repeat(12)
+    expect transcript(input) == transcript(input)
+    expect transcript(input, 8).cut_text("--- Jolt 1").1
+      != transcript(input).cut_text("--- Jolt 1").1
+  })
+}
+
+test "each question is shown before it's answered" with scenarios {
+  with_game(() => {
+    game = start_command("", has_terminal: true)
+    expect becomes_true(1s, () => game.terminal_output().contains("Your announcement?"))
+    game.type_text("left 1\n")
+    expect becomes_true(1s, () => game.terminal_output().contains("really lean?"))
+    game.type_text("quit\n")
+    expect game.wait_for_exit(1s) == 0
+  })
+}
+
+test "a mistake is explained, and costs nothing" with scenarios {
+  with_game(() => {
+    output = transcript("left\nleft 9\nup\nhelp\nleft 2\nright 1\n\nright\n")
+    for reply in ["needs tiles", "standing orders", "cannot minute", "has closed", "Upright"] {
+      expect output.count(reply) == 1
+    }
+
+    expect output.cut_text("Sway: ").1 == transcript("left 2\nright\n").cut_text("Sway: ").1
+  })
+}
+
+test "leaving before the lean returns every bid" with scenarios {
+  with_game(() => {
+    output = transcript(each("", "quit\nl5\nl\n", "l5\n", "l5\nq\nl\n"))
+    expect not output.contains("Sway: ")
+    expect output.contains("1. You           100\n")
+  })
+}
+
+test "a bad option is refused" with scenarios {
+  with_game(() => { expect run_command("--seed oak").exit_code == 2 })
+}
