@@ -5,6 +5,8 @@ pub type Command =
   | announce(Announcement)
   | lean(Side)
   | bad_bid
+  | minutes
+  | hint
   | help
   | quit
   | unmentionable
@@ -13,6 +15,8 @@ pub type Command =
 table word_command(word: Str) -> Command {
   "left" or "l"                   => :lean(:left)
   "right" or "r"                  => :lean(:right)
+  "minutes" or "m"                => :minutes
+  "hint" or "hints"               => :hint
   "help" or "h" or "?" or "rules" => :help
   "quit" or "q" or "exit"         => :quit
   else                            => :unknown

@@ -6,6 +6,7 @@ import ./commands { Command }
 import ./floors { Announcement, Side }
 import ./habits
 import ./meeting { Meeting, Speech }
+import ./minutes
 import ./report
 
 // Play one storey of a pagoda, and bluff the other four about which way you'll lean.
@@ -16,11 +17,13 @@ data Options {
 Options is cli.Cli { seed as "--seed N" }
 
 // Returns the next command that isn't dealt with here, or none if the player has left.
-fn ask(edit input: io.Reader, question: Str) -> Command? {
+fn ask(edit input: io.Reader, meeting: Meeting, question: Str) -> Command? {
   loop {
     Console.print(question)
     match commands.parse(try input.read_line()) {
       :quit => return none
+      :minutes => Console.print(minutes.write_up(meeting))
+      :hint => Console.print(minutes.hints)
       :help => Console.print(report.rules())
       :unmentionable => Console.print("There is a long silence. The pillar writes nothing down.")
       other => return other
@@ -28,9 +31,9 @@ fn ask(edit input: io.Reader, question: Str) -> Command? {
   }
 }
 
-fn ask_announcement(edit input: io.Reader) -> Announcement? {
+fn ask_announcement(edit input: io.Reader, meeting: Meeting) -> Announcement? {
   loop {
-    match try ask(edit input, "Your announcement? (left or right, and 1 to 5 tiles)") {
+    match try ask(edit input, meeting, "Your announcement? (left or right, and 1 to 5 tiles)") {
       :announce(said) => return said
       :lean(side) => Console.print("An opinion needs tiles behind it, as in \"{side} 2\".")
       :bad_bid => Console.print("The standing orders allow a bid of 1, 2, 3, 4 or 5 tiles.")
@@ -39,9 +42,9 @@ fn ask_announcement(edit input: io.Reader) -> Announcement? {
   }
 }
 
-fn ask_lean(edit input: io.Reader) -> Side? {
+fn ask_lean(edit input: io.Reader, meeting: Meeting) -> Side? {
   loop {
-    match try ask(edit input, "Which way do you really lean? (left or right)") {
+    match try ask(edit input, meeting, "Which way do you really lean? (left or right)") {
       :lean(side) => return side
       :announce(_) | :bad_bid => Console.print("Bidding has closed. Just a side, please.")
       else => Console.print("Upright is not on the agenda. Try \"left\", \"right\" or \"help\".")
@@ -55,13 +58,14 @@ fn play(edit meeting: Meeting, seed: Int) {
   while not meeting.is_over() {
     Console.print("\n{report.heading(meeting)}")
     while meeting.next_speaker() is some(floor) {
-      said =
-        habits.announcement(meeting, floor, edit rng) else ask_announcement(edit input) else return
+      said = habits.announcement(meeting, floor, edit rng)
+        else ask_announcement(edit input, meeting)
+        else return
       meeting.hear(said)
       Console.print(report.speech_line(Speech { floor, said }))
     }
 
-    yours = ask_lean(edit input) else return
+    yours = ask_lean(edit input, meeting) else return
     jolt = meeting.shake(habits.leans(meeting, yours))
     Console.print("\n{report.aftermath(jolt, meeting.tiles)}")
   }

@@ -56,6 +56,14 @@ test "leaving before the lean returns every bid" with scenarios {
   })
 }
 
+test "the minutes and the hints can be read at either question" with scenarios {
+  with_game(() => {
+    output = transcript("minutes\nhint\nl2\nm\nhint\nr\n")
+    expect output.count("MINUTES") == 2 and output.count("In the margin") == 2
+    expect output.cut_text("Sway: ").1 == transcript("l2\nr\n").cut_text("Sway: ").1
+  })
+}
+
 test "a bad option is refused" with scenarios {
   with_game(() => { expect run_command("--seed oak").exit_code == 2 })
 }

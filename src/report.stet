@@ -44,7 +44,7 @@ pub fn rules() -> Text {
          them in proportion to their own bids.
       4. A winner who told the truth takes one more tile from every loser.
     Each of your colleagues has a habit, and has had it for some centuries.
-    At any time: help, quit.
+    Study the minutes. At any time: minutes (or m), hint, help, quit.
     """
 }
 
