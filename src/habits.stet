@@ -14,7 +14,7 @@ pub fn ground_has_just_lost(meeting: Meeting) -> Bool {
 }
 
 // The top floor remembers this from one jolt to the next. It never sounds confident itself.
-fn last_confident_side(meeting: Meeting) -> Side? {
+pub fn last_confident_side(meeting: Meeting) -> Side? {
   speech = try meeting.speeches.last_where(speech => sounds_confident(speech.said))
   speech.said.side
 }

@@ -7,6 +7,7 @@ import ./floors { Announcement, Side }
 import ./habits
 import ./meeting { Meeting, Speech }
 import ./minutes
+import ./remarks { Remarks }
 import ./report
 
 // Play one storey of a pagoda, and bluff the other four about which way you'll lean.
@@ -55,6 +56,7 @@ fn ask_lean(edit input: io.Reader, meeting: Meeting) -> Side? {
 // Returns when the last jolt is over, or the player leaves.
 fn play(edit meeting: Meeting, seed: Int) {
   var input = io.stdin(), rng = random.stream(seed, 0)
+  var remarks = Remarks.new(random.stream(seed, 1))  // Editing a joke mustn't change a seed's game.
   while not meeting.is_over() {
     Console.print("\n{report.heading(meeting)}")
     while meeting.next_speaker() is some(floor) {
@@ -62,12 +64,13 @@ fn play(edit meeting: Meeting, seed: Int) {
         else ask_announcement(edit input, meeting)
         else return
       meeting.hear(said)
-      Console.print(report.speech_line(Speech { floor, said }))
+      speech = Speech { floor, said }
+      Console.print(report.speech_line(speech, remarks.on_speech(meeting, speech)))
     }
 
     yours = ask_lean(edit input, meeting) else return
     jolt = meeting.shake(habits.leans(meeting, yours))
-    Console.print("\n{report.aftermath(jolt, meeting.tiles)}")
+    Console.print("\n{report.aftermath(jolt, meeting.tiles, remarks.on_jolt(jolt))}")
   }
 }
 

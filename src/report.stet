@@ -4,6 +4,7 @@ import ./floors { Floor }
 import ./habits
 import ./meeting { Meeting, Speech, jolt_count, starting_tiles }
 import ./picture
+import ./remarks
 import ./stakes { Jolt }
 import ./sway
 
@@ -49,10 +50,13 @@ pub fn rules() -> Text {
 }
 
 pub fn heading(meeting: Meeting) -> Text {
-  "--- Jolt {meeting.jolts.size + 1} of {jolt_count} ".pad_end(78, '-')
+  require not meeting.is_over()
+
+  rule = "--- Jolt {meeting.jolts.size + 1} of {jolt_count} ".pad_end(78, '-')
+  "{rule}\n{remarks.agenda[meeting.jolts.size]}\n"
 }
 
-pub fn speech_line(speech: Speech) -> Text {
+pub fn speech_line(speech: Speech, remark: Text?) -> Text {
   side = speech.said.side.name
   tiles = speech.said.bid.with_noun("tile", "tiles")
   words = if habits.sounds_confident(speech.said) {
@@ -61,7 +65,8 @@ pub fn speech_line(speech: Speech) -> Text {
     "{side}, {tiles}"
   }
 
-  "  {speech.floor.title.pad_end(14)}{words}"
+  ending = if remark is some(line) { "{words.pad_end(17)}\"{line}\"" } else { words }
+  "  {speech.floor.title.pad_end(14)}{ending}"
 }
 
 fn caption(jolt: Jolt, floor: Floor, tiles: Int) -> Text {
@@ -102,11 +107,12 @@ fn payout(jolt: Jolt) -> Text {
 }
 
 // `tiles` is what each floor holds after the jolt.
-pub fn aftermath(jolt: Jolt, tiles: [Int; 5]) -> Text {
+pub fn aftermath(jolt: Jolt, tiles: [Int; 5], remark: Str) -> Text {
   """
     {picture.draw(jolt.leans, floor => caption(jolt, floor, tiles[Int(floor)])).join("\n")}
     {paragraph(movement(jolt))}
     {paragraph(payout(jolt))}
+    {paragraph("Minuted: {remark}")}
     """
 }
 
