@@ -3,6 +3,7 @@ import cli
 import io
 import random
 import ./commands { Command }
+import ./ending
 import ./floors { Announcement, Side }
 import ./habits
 import ./meeting { Meeting, Speech }
@@ -80,6 +81,6 @@ fn main() -> u8 {
   var meeting = Meeting.new()
   Console.print(report.opening(seed))
   play(edit meeting, seed) catch e { return io.report(2, "five-floors: {e}") }
-  Console.print("\n{report.standings(meeting.tiles)}")
+  Console.print("\n{ending.closing(meeting)}")
   0
 }
