@@ -4,7 +4,7 @@ import server/scenarios { becomes_true, run_command, start_command }
 fn with_game(scene: fn()) { scenarios.run(main, autostart: false, scene) }
 
 fn transcript(input: Str, seed: Int = 7) -> Text {
-  result = run_command("--seed {seed}", input: input)
+  result = run_command("--seed={seed}", input: input)
   expect result.exit_code == 0 and result.stderr == ""
   result.stdout
 }
@@ -66,4 +66,82 @@ test "the minutes and the hints can be read at either question" with scenarios {
 
 test "a bad option is refused" with scenarios {
   with_game(() => { expect run_command("--seed oak").exit_code == 2 })
+}
+
+// One floor's part in a jolt, as printed in the minutes.
+data Entry { spoke_first: Bool, said: u8, bid: Int, leaned: u8, gain: Int }
+
+// Reads a cell such as ">L4! R* -5".
+fn entry_of(cell: Str) -> Entry {
+  gain = cell[7..].trim().to_int() else panic("no gain in {cell}")
+  Entry { spoke_first: cell[0] == '>', said: cell[1], bid: cell[2] - '0', leaned: cell[5], gain }
+}
+
+// Checks the habits, stakes and sway against the printed minutes, using none of the game's code.
+fn audit(output: Str, jolts: Int) {
+  rows =
+    output.lines().filter(line => line.first_bytes(5).trim().to_int() is not none and line.has('|'))
+  sways = output.lines().filter_map(line => line.cut_text("Sway: ").1)
+  expect rows.size == jolts
+
+  var ground_lost = false, confident: u8? = none
+  for index, row in rows {
+    cells = row.split('|').list()
+    entries = cells[1..6].map(cell => entry_of(cell))
+    first = entries.find_where(entry => entry.spoke_first) else panic("nobody opened {row}")
+    for turn in 0..5 {
+      speaker = (first + turn) % 5
+      if speaker == 4 and confident is some(side) { expect entries[4].said == side }
+      if entries[speaker].bid >= 4 { confident = entries[speaker].said }
+    }
+
+    expect (entries[0].leaned != entries[0].said) == ground_lost
+    expect (entries[1].leaned != entries[1].said) == (entries[1].bid >= 4)
+    expect entries.count(entry => entry.said == entries[3].leaned) <= 2
+    expect entries[4].leaned == (confident else entries[4].said)
+    ground_lost = entries[0].gain < 0
+
+    lefts = entries.count(entry => entry.leaned == 'L')
+    (crowded, toward) = if lefts > 2 { (u8('L'), "left") } else { (u8('R'), "right") }
+    inches = (lefts - (5 - lefts)).abs()
+    expect cells[6].trim() == "{inches} {toward}"
+    expect sways[index].starts_with("{inches} inch") and sways[index].ends_with("{toward}.")
+
+    honest_winners = entries.count(entry => entry.leaned != crowded and entry.leaned == entry.said)
+    expect entries.sum(entry => entry.gain) == 0
+    for entry in entries.filter(entry => entry.leaned == crowded) {
+      expect entry.gain == if inches == 5 { 0 } else { -entry.bid - honest_winners }
+    }
+  }
+}
+
+data Move { said: Side, bid: floors.Bid, lean: Side }
+
+test "any game keeps the rules, as far as a player can see" (
+  seed: Int,
+  moves: [Move; 12],
+  played: u8,
+) with scenarios {
+  // Past 11, the game is played to its end, and the minutes are read just before the last lean.
+  finished = min(Int(played) % 16, 11)
+  var input = "nails\nhint\n"
+  for index, move in moves[..finished + 1] {
+    input.add("{move.said} {move.bid}\n")
+    if index == finished {
+      input.add(if played % 16 > 11 { "minutes\n" } else { "minutes\nquit\n" })
+    }
+
+    input.add("{move.lean}\n")
+  }
+
+  with_game(() => {
+    output = transcript(input, seed)
+    audit(output, finished)
+
+    prose = output.replace("\n", " ")
+    expect prose.contains("The pagoda is standing.") and prose.contains("spirit of cooperation")
+    expect prose.contains("Total         500 ")
+    expect not prose.lower_ascii().contains("nail")
+    expect output.lines().all(line => line.size <= 80)
+  })
 }

@@ -1,0 +1,37 @@
+#!/bin/sh
+# Plays the built game, $PROGRAM, from start to finish, and then with awkward input.
+set -eu
+
+expect_count() {
+  found=$(grep -cF -- "$2" out || true)
+  [ "$found" = "$1" ] || { echo "expected $1 of '$2', but found $found"; tail -n 40 out; exit 1; }
+}
+
+expect_ending() {
+  expect_count 1 'The pagoda is standing.'
+  expect_count 1 'Total         500'
+}
+
+for _ in 1 2 3 4 5 6; do printf 'left 4\nright\nr1\r\nr\r\n'; done > moves
+"$PROGRAM" < moves > out
+expect_count 12 'Sway: '
+expect_ending
+
+# The meeting's number replays it.
+seed=$(sed -n 's/^Extraordinary meeting no\. //p' out)
+"$PROGRAM" --seed "$seed" < moves | diff out -
+
+"$PROGRAM" < /dev/null > out
+expect_count 0 'Sway: '
+expect_ending
+
+# A 20 MB line, bytes that aren't text and 100,000 mistakes don't stop the game.
+{
+  head -c 20000000 /dev/zero | tr '\0' x
+  printf '\n\377\376\n'
+  yes up | head -n 100000
+  cat moves
+} | "$PROGRAM" > out
+expect_count 100002 'cannot minute'
+expect_count 12 'Sway: '
+expect_ending
