@@ -14,3 +14,16 @@
 5. The sway that I'm told about is the one that the leans made.
 6. The pagoda always survives, and the engineer always praises its cooperation.
 7. Nails are never discussed.
+
+## Other rules that a player would notice
+The first four give the habits away.
+- The ground floor lies exactly when it lost tiles in the jolt before.
+- The second floor lies exactly when it sounds confident.
+- The fourth floor announces the side that fewer have named so far, and leans to the side that fewer of all five named.
+- The top floor announces the side of the last confident speaker, even from an earlier jolt, and leans with the last one that it heard before the jolt. It never sounds confident itself. Until somebody has, it picks a side and keeps its word.
+- The ground floor speaks first in the first jolt, and the first word then moves up a floor each time. Turns go up the building and round to the ground.
+- Two winners split the losers' bids in proportion to their own. The smaller share is rounded down, but is at least one tile. Between equal bids, an odd tile goes to the lower floor.
+- The building sways an inch for each lean that no opposite lean cancels.
+- Quitting, or the end of the input, drops the unfinished jolt with its bids. The engineer still visits, the tiles are counted, and the exit code is 0.
+- A line that isn't understood costs nothing, and the question is asked again. A line that mentions nails gets only a silence.
+- Floors that finish with the same number of tiles share a place.
