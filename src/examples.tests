@@ -1,6 +1,5 @@
 // Short ways to write a jolt in a test.
-import arrays
-import ./floors { Announcement, Bid, Leans, Side }
+import ./floors { Announcement, Bid, Leans, Side, by_floor }
 import ./stakes { Jolt }
 
 fn side_of(letter: u8) -> Side {
@@ -8,7 +7,7 @@ fn side_of(letter: u8) -> Side {
 }
 
 // Reads leans such as "LRRLL", from the bottom up.
-pub fn leans_of(letters: Str) -> Leans { arrays.map([0, 1, 2, 3, 4], at => side_of(letters[at])) }
+pub fn leans_of(letters: Str) -> Leans { by_floor(floor => side_of(letters[Int(floor)])) }
 
 // Reads an announcement such as "L4".
 pub fn announcement_of(word: Str) -> Announcement {
@@ -18,8 +17,5 @@ pub fn announcement_of(word: Str) -> Announcement {
 // Reads announcements such as "L1 R2 L3 L4 R5", and then the leans, both from the bottom up.
 pub fn jolt_of(said: Str, leans: Str) -> Jolt {
   words = said.words().list()
-  Jolt {
-    said: arrays.map([0, 1, 2, 3, 4], at => announcement_of(words[at])),
-    leans: leans_of(leans),
-  }
+  Jolt { said: by_floor(floor => announcement_of(words[Int(floor)])), leans: leans_of(leans) }
 }

@@ -27,3 +27,7 @@ pub type Announcements = [Announcement; 5]
 pub type Leans = [Side; 5]
 
 pub fn count_leaning(leans: Leans, side: Side) -> Int { leans.count(lean => lean == side) }
+
+pub fn by_floor<T>(item: fn(Floor) -> T) -> [T; 5] {
+  [item(:ground), item(:second), item(:third), item(:fourth), item(:top)]
+}

@@ -1,8 +1,7 @@
 // How the other four floors play. Chance helps them choose what to say, but their leans follow
 // from the public record alone.
-import arrays
 import random
-import ./floors { Announcement, Bid, Floor, Leans, Side }
+import ./floors { Announcement, Bid, Floor, Leans, Side, by_floor }
 import ./meeting { Meeting }
 
 pub const confident_bid = 4
@@ -66,7 +65,7 @@ pub fn leans(meeting: Meeting, yours: Side) -> Leans {
   claim if meeting.speeches.all(speech => speech.said.bid < 4) { result[4] == words[4].side }
 
   said = meeting.announcements()
-  arrays.map(Floor.all, floor => {
+  by_floor(floor => {
     own = said[Int(floor)]
     match floor {
       :ground => if ground_has_just_lost(meeting) { own.side.opposite() } else { own.side }

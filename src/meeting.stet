@@ -1,6 +1,5 @@
 // The state of a game. All of it is public knowledge: a lean only gets here once it has happened.
-import arrays
-import ./floors { Announcement, Announcements, Floor, Leans }
+import ./floors { Announcement, Announcements, Floor, Leans, by_floor }
 import ./stakes { Jolt, max_loss }
 
 pub const jolt_count = 12
@@ -53,7 +52,7 @@ pub fn Meeting.announcements(self) -> Announcements {
   require @all_have_spoken()
 
   first = Int(opener(@jolts.size))
-  arrays.map(Floor.all, floor => @debate()[(Int(floor) + 5 - first) % 5].said)
+  by_floor(floor => @debate()[(Int(floor) + 5 - first) % 5].said)
 }
 
 // Records the jolt, and moves the tiles.
@@ -71,7 +70,7 @@ pub fn Meeting.shake(edit self, leans: Leans) -> Jolt {
     stakes.the_crowd_pays(jolt, floor)
   }
 
-  @tiles = arrays.map(Floor.all, floor => @tiles[Int(floor)] + jolt.gain(floor))
+  @tiles = by_floor(floor => @tiles[Int(floor)] + jolt.gain(floor))
   @jolts.push(jolt)
   jolt
 }
