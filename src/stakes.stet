@@ -104,6 +104,81 @@ pub proof fn the_crowd_pays(jolt: Jolt, floor: Floor) {
   claim if against == 0 { jolt.gain(floor) == 0 }
 }
 
+// These say the rules again for the claims below. They share no helper with the code, so that one
+// slip can't change both.
+spec fn swung_against(jolt: Jolt, floor: Floor) -> Bool {
+  jolt.leans.count(lean => lean != jolt.leans[Int(floor)]) >= 3
+}
+
+spec fn kept_word(jolt: Jolt, floor: Floor) -> Bool {
+  jolt.said[Int(floor)].side == jolt.leans[Int(floor)]
+}
+
+spec fn bids_against(jolt: Jolt, floor: Floor) -> Int {
+  Floor.all.sum(other => {
+    if jolt.leans[Int(other)] != jolt.leans[Int(floor)] { jolt.said[Int(other)].bid } else { 0 }
+  })
+}
+
+// Returns a winner's gain, less the tile from each loser that it's owed for telling the truth.
+spec fn gain_from_bids(jolt: Jolt, winner: Floor) -> Int {
+  losers = jolt.leans.count(lean => lean != jolt.leans[Int(winner)])
+  jolt.gain(winner) - if kept_word(jolt, winner) { losers } else { 0 }
+}
+
+pub proof fn a_loser_pays_exactly(jolt: Jolt, loser: Floor) {
+  require 1 <= jolt.leans.count(lean => lean != jolt.leans[Int(loser)]) <= 2
+
+  spec honest_winners =
+    Floor.all.count(floor => swung_against(jolt, floor) and kept_word(jolt, floor))
+
+  claim jolt.gain(loser) == -jolt.said[Int(loser)].bid - honest_winners
+}
+
+pub proof fn a_lone_winner_takes_every_bid(jolt: Jolt, winner: Floor) {
+  require jolt.leans.count(lean => lean != jolt.leans[Int(winner)]) == 4
+
+  claim gain_from_bids(jolt, winner) == bids_against(jolt, winner)
+}
+
+// The senior winner has the larger bid, or else is the lower floor.
+pub proof fn two_winners_split_by_their_bids(jolt: Jolt, senior: Floor, junior: Floor) {
+  spec high = jolt.said[Int(senior)].bid
+  spec low = jolt.said[Int(junior)].bid
+  spec pot = bids_against(jolt, senior)
+
+  require swung_against(jolt, senior) and swung_against(jolt, junior)
+  require high > low or (high == low and Int(senior) < Int(junior))
+
+  claim gain_from_bids(jolt, junior) == max(1, pot * low / (high + low))
+  claim gain_from_bids(jolt, senior) == pot - gain_from_bids(jolt, junior)
+
+  prove jolt.pot() == pot
+  prove gain_from_bids(jolt, junior) == jolt.share(junior)
+  prove gain_from_bids(jolt, senior) == jolt.share(senior)
+  prove jolt.share(junior) == max(1, jolt.pot() * low / (high + low)) by { cases senior, junior }
+  two_winners_empty_the_pot(jolt, senior, junior)
+}
+
+// However the pot is rounded, no winner is cheated of a whole tile, or gets less for risking more.
+pub proof fn the_split_is_fair(jolt: Jolt, winner: Floor, other: Floor) {
+  require winner != other and swung_against(jolt, winner) and swung_against(jolt, other)
+
+  spec mine = jolt.said[Int(winner)].bid
+  spec theirs = jolt.said[Int(other)].bid
+
+  claim (gain_from_bids(jolt, winner) + 1) * (mine + theirs) > bids_against(jolt, winner) * mine
+  claim if mine > theirs { gain_from_bids(jolt, winner) >= gain_from_bids(jolt, other) }
+
+  prove bids_against(jolt, winner) == bids_against(jolt, other)
+  prove 3 <= bids_against(jolt, winner) <= 15
+  if mine > theirs or (mine == theirs and Int(winner) < Int(other)) {
+    two_winners_split_by_their_bids(jolt, winner, other)
+  } else {
+    two_winners_split_by_their_bids(jolt, other, winner)
+  }
+}
+
 // With the same bids and leans, a winner who told the truth gets more than one who lied.
 pub proof fn honesty_pays(honest: Jolt, lying: Jolt, floor: Floor) {
   require honest.leans == lying.leans
