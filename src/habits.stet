@@ -3,6 +3,7 @@
 import random
 import ./floors { Announcement, Bid, Floor, Leans, Side, by_floor }
 import ./meeting { Meeting }
+import ./stakes
 
 pub const confident_bid = 4
 
@@ -63,6 +64,12 @@ pub fn leans(meeting: Meeting, yours: Side) -> Leans {
   }
 
   claim if meeting.speeches.all(speech => speech.said.bid < 4) { result[4] == words[4].side }
+
+  prove every jolt: stakes.Jolt {
+    (jolt.outcome(:ground) is :lost) == (jolt.gain(:ground) < 0)
+  } by {
+    stakes.the_crowd_pays(jolt, :ground)
+  }
 
   said = meeting.announcements()
   by_floor(floor => {

@@ -18,8 +18,22 @@ pub type Meeting {
   claim every held in @tiles { held >= max_loss * (jolt_count - @jolts.size) }
   claim @jolts.size <= jolt_count
   claim 5 * @jolts.size <= @speeches.size <= 5 * @jolts.size + 5
+  // A floor's tiles are accounted for by its own gains and losses.
+  claim every floor: Floor {
+    @tiles[Int(floor)] == starting_tiles + @jolts.sum(jolt => jolt.gain(floor))
+  }
+  // Turns go up the building and round, and each jolt's begin a floor higher.
+  claim every at, speech in @speeches { Int(speech.floor) == (at / 5 + at) % 5 }
+  // A jolt is settled on the words that each floor spoke in its debate.
+  claim every at in 0..5 * @jolts.size {
+    @jolts[at / 5].said[Int(@speeches[at].floor)] == @speeches[at].said
+  }
 
-pub fn Meeting.new() -> Meeting { Meeting {} }
+pub fn Meeting.new() -> Meeting {
+  claim result.speeches.is_empty() and result.tiles == [100; 5]
+
+  Meeting {}
+}
 
 // The first word moves up a floor with each jolt. Jolts count from 0 here.
 pub fn opener(jolt_index: Size) -> Floor { Floor.all[jolt_index % 5] }
@@ -36,12 +50,18 @@ pub fn Meeting.next_speaker(self) -> Floor? {
 }
 
 // Returns the speeches about the coming jolt.
-pub fn Meeting.debate(self) -> [Speech] { @speeches[5 * @jolts.size..] }
+pub fn Meeting.debate(self) -> [Speech] {
+  claim @speeches == @speeches[..5 * @jolts.size] + result
+
+  @speeches[5 * @jolts.size..]
+}
 
 // Records the next speaker's announcement.
 pub fn Meeting.hear(edit self, said: Announcement) {
   require not @is_over()
   claim @tiles == old @tiles and @jolts == old @jolts
+  claim (old self).next_speaker() is some(speaker)
+    and @speeches == old @speeches + [Speech { floor: speaker, said }]
 
   floor = @next_speaker() else panic("everyone has already spoken")
   @speeches.push(Speech { floor, said })
@@ -50,8 +70,12 @@ pub fn Meeting.hear(edit self, said: Announcement) {
 // Returns what each floor said about the coming jolt.
 pub fn Meeting.announcements(self) -> Announcements {
   require @all_have_spoken()
+  claim every speech in @debate() { result[Int(speech.floor)] == speech.said }
+  claim every floor: Floor { @debate().has(Speech { floor, said: result[Int(floor)] }) }
 
   first = Int(opener(@jolts.size))
+  prove every floor: Floor { @debate()[(Int(floor) + 5 - first) % 5].floor == floor }
+
   by_floor(floor => @debate()[(Int(floor) + 5 - first) % 5].said)
 }
 
@@ -59,7 +83,7 @@ pub fn Meeting.announcements(self) -> Announcements {
 pub fn Meeting.shake(edit self, leans: Leans) -> Jolt {
   require @all_have_spoken() and not @is_over()
   claim result == Jolt { said: (old self).announcements(), leans }
-  claim @jolts == old @jolts + [result]
+  claim @jolts == old @jolts + [result] and @speeches == old @speeches
   claim every floor: Floor {
     @tiles[Int(floor)] == old @tiles[Int(floor)] + result.gain(floor)
   }
