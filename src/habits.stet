@@ -26,8 +26,30 @@ fn quieter_side(meeting: Meeting) -> Side? {
   if lefts < rights { :left } else if rights < lefts { :right } else { none }
 }
 
+// Says that if anyone has bid 4 or 5, the last to do so named this side.
+spec fn follows_confidence(meeting: Meeting, side: Side) -> Bool {
+  every at, speech in meeting.speeches {
+    if speech.said.bid >= 4 and meeting.speeches[at + 1..].all(later => later.said.bid < 4) {
+      side == speech.said.side
+    }
+  }
+}
+
 // Returns none for the player, who has to be asked.
 pub fn announcement(meeting: Meeting, floor: Floor, edit rng: random.Rng) -> Announcement? {
+  claim (result is none) == (floor is :third)
+
+  // The fourth floor never names the side that most have named so far.
+  claim if floor is :fourth and result is some(said) {
+    meeting.debate().count(speech => speech.said.side == said.side)
+      <= meeting.debate().count(speech => speech.said.side != said.side)
+  }
+
+  // The top floor repeats the last confident word, and never sounds confident itself.
+  claim if floor is :top and result is some(said) {
+    follows_confidence(meeting, said.side) and said.bid < 4
+  }
+
   whim: Side = if rng.below(2) == 0 { :left } else { :right }
   (side, lowest, highest) = match floor {
     :ground => (whim, 1, 4)
@@ -57,12 +79,7 @@ pub fn leans(meeting: Meeting, yours: Side) -> Leans {
   claim meeting.debate().count(speech => speech.said.side == result[3]) <= 2
 
   // The top floor follows the last bid of 4 or 5, even if that came after its own turn.
-  claim every at, speech in meeting.speeches {
-    if speech.said.bid >= 4 and meeting.speeches[at + 1..].all(later => later.said.bid < 4) {
-      result[4] == speech.said.side
-    }
-  }
-
+  claim follows_confidence(meeting, result[4])
   claim if meeting.speeches.all(speech => speech.said.bid < 4) { result[4] == words[4].side }
 
   prove every jolt: stakes.Jolt {

@@ -47,6 +47,34 @@ test "the top floor repeats the last confident word, and may hear another before
   expect leans(meeting, :left)[4] == :right
 }
 
+// Returns every announcement that a floor makes in many tries, written as "L1 R4".
+fn repertoire(meeting: Meeting, floor: Floor) -> Text {
+  var rng = random.new(1), heard = Set<Text>()
+  for _ in 0..500 {
+    said = announcement(meeting, floor, edit rng) else panic("the {floor} floor said nothing")
+    heard.add("{said.side.name.upper_ascii().first_bytes(1)}{said.bid}")
+  }
+
+  heard.keys().sorted().join(" ")
+}
+
+test "the fourth floor names the quieter side, and either one at a tie" {
+  expect repertoire(after("L1 R1 L1"), :fourth) == "R1 R2 R3 R4"
+  expect repertoire(after("R1 R1 L1"), :fourth) == "L1 L2 L3 L4"
+
+  // What was said about the jolt before doesn't count.
+  var meeting = after("L1 L1 L1 L1 L1")
+  _ = meeting.shake(leans(meeting, :left))
+  meeting.hear_all("L1 R1")
+  expect repertoire(meeting, :fourth) == "L1 L2 L3 L4 R1 R2 R3 R4"
+}
+
+test "the others vary their words enough for their habits to show" {
+  expect repertoire(after(""), :ground) == "L1 L2 L3 L4 R1 R2 R3 R4"
+  expect repertoire(after("L1"), :second) == "L2 L3 L4 L5 R2 R3 R4 R5"
+  expect repertoire(after("L1 L2 L3 R1"), :top) == "L1 L2 L3 R1 R2 R3"
+}
+
 type Player = guesser | stubborn(said: Announcement, lean: Side) | attentive
 
 // Returns the player's tiles at the end of a game.
