@@ -5,6 +5,13 @@ test "an announcement may be long or short" {
   expect parse("right 5") == :announce(Announcement { side: :right, bid: 5 })
 }
 
+test "every announcement is read as itself" {
+  (word, side) =
+    each(("left", Side.left), ("l", Side.left), ("right", Side.right), ("r", Side.right))
+  bid = each(1..=5)
+  expect parse("{word}{each("", " ")}{bid}") == :announce(Announcement { side, bid: Bid(bid) })
+}
+
 test "a side alone is a lean" {
   expect parse(each("left", "L")) == :lean(:left)
   expect parse(each("Right ", "r")) == :lean(:right)

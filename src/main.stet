@@ -18,6 +18,38 @@ data Options {
 
 Options is cli.Cli { seed as "--seed N" }
 
+// Your turn records the line that you've just typed. Any other floor's records its own choice.
+claim before Meeting.hear(state, said) {
+  if state.next_speaker() is some(:third) {
+    last io.Reader.read_line returned some(line) and commands.parse(line) == :announce(said)
+  } else {
+    last habits.announcement(seen, floor, _) returned some(chosen)
+      and identical(seen, state)
+      and state.next_speaker() == floor
+      and said == chosen
+  }
+}
+
+// You lean the way that you've just typed, and the others lean by their habits.
+claim before Meeting.shake(state, leans) {
+  last io.Reader.read_line returned some(line)
+    and commands.parse(line) is :lean(yours)
+    and leans == habits.leans(state, yours)
+}
+
+// The reports are written from the jolt that has just happened, and the meeting as it stands.
+claim before report.aftermath(jolt, tiles, _) {
+  last Meeting.shake(state, _) returned shaken and jolt == shaken and tiles == state.tiles
+}
+
+claim before ending.closing(ended) {
+  if Meeting.shake called {
+    last Meeting.shake(state, _) returned _ and ended.jolts == state.jolts
+  } else {
+    ended.jolts.is_empty()
+  }
+}
+
 // Returns the next command that isn't dealt with here, or none if the player has left.
 fn ask(edit input: io.Reader, meeting: Meeting, question: Str) -> Command? {
   loop {
