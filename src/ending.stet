@@ -40,8 +40,19 @@ fn footnote(jolts: [Jolt]) -> Text {
   "The minutes record {lies.with_noun("lie", "lies")}, {yours} by the third floor. The engineer is not shown the minutes."
 }
 
+fn leaders_of(tiles: [Int; 5]) -> List<Floor> {
+  claim every floor: Floor {
+    result.has(floor) == tiles.all(held => held <= tiles[Int(floor)])
+  }
+
+  Floor.all.filter(floor => place(tiles, floor) == 1)
+}
+
 fn verdict(tiles: [Int; 5]) -> Text {
-  leaders = Floor.all.filter(floor => place(tiles, floor) == 1)
+  // You're told that you win just when you have more tiles than every other floor.
+  claim result.starts_with("You win.") == [0, 1, 3, 4].all(other => tiles[other] < tiles[2])
+
+  leaders = leaders_of(tiles)
   if leaders.size == 5 {
     return "Everyone has what they came with, and feels cheated."
   }

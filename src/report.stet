@@ -121,6 +121,10 @@ pub fn place(tiles: [Int; 5], floor: Floor) -> Int {
   1 + tiles.count(held => held > tiles[Int(floor)])
 }
 
+pub proof fn more_tiles_place_higher(tiles: [Int; 5], a: Floor, b: Floor) {
+  claim (place(tiles, a) < place(tiles, b)) == (tiles[Int(a)] > tiles[Int(b)])
+}
+
 pub fn standings(tiles: [Int; 5]) -> Text {
   var text = "Final count of tiles"
   for floor in Floor.all.sorted_by(floor => place(tiles, floor)) {
