@@ -24,6 +24,6 @@ The first four give the habits away.
 - The ground floor speaks first in the first jolt, and the first word then moves up a floor each time. Turns go up the building and round to the ground.
 - Two winners split the losers' bids in proportion to their own. The smaller share is rounded down, but is at least one tile. Between equal bids, an odd tile goes to the lower floor.
 - The building sways an inch for each lean that no opposite lean cancels.
-- Quitting, or the end of the input, drops the unfinished jolt with its bids. The engineer still visits, the tiles are counted, and the exit code is 0.
+- Quitting, or the end of the input, drops the unfinished jolt with its bids. The engineer still visits, the tiles are counted, and the exit code is 0. Input that can't be read ends the meeting in the same way, but with an error message and exit code 2.
 - A line that isn't understood costs nothing, and the question is asked again. A line that mentions nails gets only a silence.
 - Floors that finish with the same number of tiles share a place.

@@ -108,11 +108,14 @@ fn play(edit meeting: Meeting, seed: Int) {
 }
 
 fn main() -> u8 {
+  // A meeting that opens gets its ending, however it stops.
+  claim after report.opening(_) returned _ { ending.closing returned _ }
+
   options = cli.read<Options>("five-floors") catch e { return cli.report(e) }
   seed = options.seed else (1 + Random.below(999_999))
-  var meeting = Meeting.new()
+  var meeting = Meeting.new(), exit_code: u8 = 0
   Console.print(report.opening(seed))
-  play(edit meeting, seed) catch e { return io.report(2, "five-floors: {e}") }
+  play(edit meeting, seed) catch e { exit_code = io.report(2, "five-floors: {e}") }
   Console.print("\n{ending.closing(meeting)}")
-  0
+  exit_code
 }

@@ -35,3 +35,10 @@ expect_ending
 expect_count 100002 'cannot minute'
 expect_count 12 'Sway: '
 expect_ending
+
+# Input that can't be read is reported, and the pagoda still stands.
+status=0
+"$PROGRAM" < . > out 2> errors || status=$?
+[ "$status" = 2 ] || { echo "expected exit code 2, but got $status"; exit 1; }
+grep -q 'standard input' errors
+expect_ending
