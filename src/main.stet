@@ -1,4 +1,6 @@
 // Five Floors in Disagreement. This is the only module that reads or prints.
+must not panic  // A crash would skip the ending, and the pagoda always survives.
+
 import cli
 import io
 import random

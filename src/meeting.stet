@@ -58,7 +58,7 @@ pub fn Meeting.debate(self) -> [Speech] {
 
 // Records the next speaker's announcement.
 pub fn Meeting.hear(edit self, said: Announcement) {
-  require not @is_over()
+  require not @is_over() and not @all_have_spoken()
   claim @tiles == old @tiles and @jolts == old @jolts
   claim (old self).next_speaker() is some(speaker)
     and @speeches == old @speeches + [Speech { floor: speaker, said }]

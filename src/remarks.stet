@@ -142,6 +142,8 @@ pub type Remarks { rng: random.Rng, used: Set<Text> = Set() }
 pub fn Remarks.new(take rng: random.Rng) -> Remarks { Remarks { rng } }
 
 fn Remarks.pick(edit self, lines: [Text]) -> Text {
+  require not lines.is_empty()
+
   if lines.all(line => @used.has(line)) { @used.retain(line => not lines.has(line)) }
   fresh = lines.filter(line => not @used.has(line))
   line = @rng.choice(fresh) else panic("a list of remarks is empty")

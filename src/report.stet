@@ -126,6 +126,8 @@ pub proof fn more_tiles_place_higher(tiles: [Int; 5], a: Floor, b: Floor) {
 }
 
 pub fn standings(tiles: [Int; 5]) -> Text {
+  require tiles.all(held => 0 <= held <= 5 * starting_tiles)
+
   var text = "Final count of tiles"
   for floor in Floor.all.sorted_by(floor => place(tiles, floor)) {
     text.add("\n  {place(tiles, floor)}. {floor.title.pad_end(14)}")

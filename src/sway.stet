@@ -2,7 +2,9 @@
 import ./floors { Leans, Side, count_leaning }
 
 // Opposite leans cancel in pairs, and five is odd, so one, three or five are left over.
-pub data Sway { toward: Side, inches: Int }
+pub type Inches = Int where 1 <= it <= 5
+
+pub data Sway { toward: Side, inches: Inches }
 
 pub fn sway_of(leans: Leans) -> Sway {
   // The building moves an inch for each floor that isn't canceled by another.
