@@ -1,5 +1,7 @@
 // These tests run the real main on a simulated machine.
 import server/scenarios { becomes_true, run_command, start_command }
+import ./audit as auditing { audit_game, input_for }
+import ./model { Move }
 
 fn with_game(scene: fn()) { scenarios.run(main, autostart: false, scene) }
 
@@ -115,7 +117,9 @@ fn audit(output: Str, jolts: Int) {
   }
 }
 
-data Move { said: Side, bid: floors.Bid, lean: Side }
+test "any whole game agrees with the model" (seed: Int, moves: [Move; 12]) with scenarios {
+  with_game(() => audit_game(transcript(input_for(moves), seed), moves))
+}
 
 test "any game keeps the rules, as far as a player can see" (
   seed: Int,

@@ -1,0 +1,106 @@
+// Checks a printed game against the model. It takes only the other floors' announcements from the
+// print, and works out the rest from the moves that were typed.
+import ./floors { Side }
+import ./model { Model, Move, Parts, crowded_side, inches, pot, winners }
+
+const titles = ["Ground floor", "Second floor", "You", "Fourth floor", "Top floor"]
+const headings = ["Ground", "Second", "You", "Fourth", "Top"]
+
+const mentions = [
+  "the ground floor", "the second floor", "you", "the fourth floor", "the top floor",
+]
+
+// Takes out the padding and the line breaks.
+fn squeezed(text: Str) -> Text { text.words().list().join(" ") }
+
+fn between(text: Str, start: Str, end: Str) -> Text {
+  rest = text.cut_text(start).1 else panic("no \"{start}\" in {text}")
+  rest.cut_text(end).0
+}
+
+fn signed(gain: Int) -> Text {
+  if gain > 0 { "+{gain}" } else { "{gain}" }
+}
+
+fn audit_debate(edit game: Model, printed: Str, move: Move) {
+  speeches = printed.lines().filter(line => titles.any(title => line.starts_with("  {title} ")))
+  expect speeches.size == 5
+
+  var named = List<Side>()
+  for turn, speech in speeches {
+    floor = (game.jolts.size + turn) % 5
+    words = speech.strip_prefix("  {titles[floor]} ") else panic("out of turn: {speech}")
+    said = Side.from_name(words.cut(',').0.trim().lower_ascii()) else panic("no side in {speech}")
+    bid = between(words, ", ", " ").to_int() else panic("no bid in {speech}")
+    tiles = bid.with_noun("tile", "tiles")
+    expect 1 <= bid <= 5
+    expect words.cut('"').0.trim()
+      == if bid >= 4 { "{said.name.upper_ascii()}, {tiles}!" } else { "{said}, {tiles}" }
+
+    match floor {
+      2 => { expect said == move.said and bid == move.bid }
+      3 => { expect 2 * named.count(side => side == said) <= named.size }
+      4 => { expect said == (game.confident else said) and bid < 4 }
+      else => {}
+    }
+
+    named.push(said)
+    game.hear(floor, said, bid)
+  }
+}
+
+// Each floor is drawn where it leaned, beside its own word, gain and tiles.
+fn audit_picture(game: Model, parts: Parts, printed: Str) {
+  rows = printed.lines().filter(line => line.has('|') and line.contains(" leaned ")).reversed()
+  expect rows.size == 5
+
+  for floor, part in parts {
+    [_, rooms, caption] = rows[floor].split('|').list() else panic("no walls in {rows[floor]}")
+    (left, some(right)) = rooms.cut(':') else panic("no pillar in {rooms}")
+    expect left.size - right.size == if part.leaned is :left { 4 } else { -4 }
+    expect squeezed(caption)
+      == "{headings[floor]} said {part.said}, leaned {part.leaned} {signed(part.gain)} ({game.tiles(floor)})"
+  }
+}
+
+fn expected_payout(parts: Parts) -> Text {
+  won = winners(parts)
+  if won.is_empty() {
+    return "Nobody swung against the crowd, so no tiles change hands."
+  }
+
+  extra = match won.filter(floor => parts[floor].said == parts[floor].leaned) {
+    [] => ""
+    [honest] => " Honesty earns {mentions[honest]} {5 - won.size} more."
+    else => " Honesty earns each winner 3 more."
+  }
+
+  names = won.map(floor => mentions[floor]).join(" and ")
+  "The {crowded_side(parts)} is crowded, and loses {pot(parts)} tiles to {names}.{extra}"
+}
+
+fn audit_jolt(edit game: Model, printed: Str, move: Move) {
+  audit_debate(edit game, printed, move)
+
+  parts = game.shake(move.lean)
+  audit_picture(game, parts, printed)
+  sway = "{inches(parts).with_noun("inch", "inches")} to the {crowded_side(parts)}"
+  expect squeezed(between(printed, "Sway: ", "Minuted: ")) == "{sway}. {expected_payout(parts)}"
+}
+
+// Returns the input that plays these moves.
+pub fn input_for(moves: [Move]) -> Text {
+  moves.map(move => "{move.said} {move.bid}\n{move.lean}\n").join("")
+}
+
+// `moves` has the player's move in each jolt that was finished.
+pub fn audit_game(output: Str, moves: [Move]) {
+  jolts = output.cut_text("--- Afterward").0.split_text("--- Jolt ")
+  expect output.count("Sway: ") == moves.size
+
+  var game = Model {}
+  for index, move in moves {
+    expect jolts[index + 1].starts_with("{index + 1} of 12 ")
+    audit_jolt(edit game, jolts[index + 1], move)
+  }
+}

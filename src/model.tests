@@ -1,0 +1,81 @@
+// The rules of SPEC.md and NOTES.md, written plainly for the audit. This takes two types from the
+// game, and none of its logic. Floors count from 0 at the ground, so the player is 2.
+import ./floors { Bid, Side }
+
+pub data Move { said: Side, bid: Bid, lean: Side }
+
+// One floor's part in a jolt.
+pub data Part { said: Side = :left, bid: Int = 0, leaned: Side = :left, gain: Int = 0 }
+
+pub type Parts = [Part; 5]
+
+pub data Model { jolts: List<Parts> = [], coming: Parts = [Part {}; 5], confident: Side? = none }
+
+fn other_side(side: Side) -> Side {
+  if side is :left { :right } else { :left }
+}
+
+pub fn crowded_side(parts: Parts) -> Side {
+  if parts.count(part => part.leaned is :left) > 2 { :left } else { :right }
+}
+
+pub fn inches(parts: Parts) -> Int {
+  parts.sum(part => if part.leaned is :left { -1 } else { 1 }).abs()
+}
+
+pub fn winners(parts: Parts) -> List<Int> {
+  [0, 1, 2, 3, 4].filter(floor => parts[floor].leaned != crowded_side(parts))
+}
+
+pub fn pot(parts: Parts) -> Int {
+  parts.filter(part => part.leaned == crowded_side(parts)).sum(part => part.bid)
+}
+
+fn settle(edit parts: Parts) {
+  won = winners(parts)
+  staked = pot(parts)
+  match won {
+    [only] => parts[only].gain = staked
+    [lower, upper] => {
+      (large, small) = if parts[upper].bid > parts[lower].bid {
+        (upper, lower)
+      } else {
+        (lower, upper)
+      }
+
+      parts[small].gain = max(1, staked * parts[small].bid / (parts[small].bid + parts[large].bid))
+      parts[large].gain = staked - parts[small].gain
+    }
+    else => return
+  }
+
+  for loser in [0, 1, 2, 3, 4].filter(floor => not won.has(floor)) {
+    parts[loser].gain = -parts[loser].bid
+    for winner in won {
+      if parts[winner].said == parts[winner].leaned {
+        parts[loser].gain -= 1
+        parts[winner].gain += 1
+      }
+    }
+  }
+}
+
+pub fn Model.tiles(self, floor: Int) -> Int { 100 + @jolts.sum(parts => parts[floor].gain) }
+
+pub fn Model.hear(edit self, floor: Int, said: Side, bid: Int) {
+  @coming[floor] = Part { said, bid }
+  if bid >= 4 { @confident = said }
+}
+
+pub fn Model.shake(edit self, yours: Side) -> Parts {
+  var parts = @coming
+  is_sore = @jolts.last() is some(before) and before[0].gain < 0
+  parts[0].leaned = if is_sore { other_side(parts[0].said) } else { parts[0].said }
+  parts[1].leaned = if parts[1].bid >= 4 { other_side(parts[1].said) } else { parts[1].said }
+  parts[2].leaned = yours
+  parts[3].leaned = if parts.count(part => part.said is :left) > 2 { :right } else { :left }
+  parts[4].leaned = @confident else parts[4].said
+  settle(edit parts)
+  @jolts.push(parts)
+  parts
+}
