@@ -1,6 +1,7 @@
 // Checks a printed game against the model. It takes only the other floors' announcements from the
 // print, and works out the rest from the moves that were typed.
 import ./floors { Side }
+import ./minutes { hints }
 import ./model { Model, Move, Parts, crowded_side, inches, pot, winners }
 
 const titles = ["Ground floor", "Second floor", "You", "Fourth floor", "Top floor"]
@@ -23,7 +24,8 @@ fn signed(gain: Int) -> Text {
 }
 
 fn audit_debate(edit game: Model, printed: Str, move: Move) {
-  speeches = printed.lines().filter(line => titles.any(title => line.starts_with("  {title} ")))
+  lines = printed.replace(hints, "").lines()  // A hint begins with a floor's title too.
+  speeches = lines.filter(line => titles.any(title => line.starts_with("  {title} ")))
   expect speeches.size == 5
 
   var named = List<Side>()
@@ -88,6 +90,53 @@ fn audit_jolt(edit game: Model, printed: Str, move: Move) {
   expect squeezed(between(printed, "Sway: ", "Minuted: ")) == "{sway}. {expected_payout(parts)}"
 }
 
+fn expected_verdict(tiles: [Int]) -> Text {
+  leaders = [0, 1, 2, 3, 4].filter(floor => tiles[floor] == tiles.max())
+  if leaders.size == 5 { return "Everyone has what they came with" }
+  if leaders == [2] { return "You win." }
+  if leaders.has(2) { return "You tie for first place" }
+  "The meeting goes to {leaders.map(floor => mentions[floor]).join(" and ")}."
+}
+
+fn expected_count(tiles: [Int]) -> Text {
+  var lines = List<Text>()
+  for held in reverse 0..501 {
+    place = lines.size + 1
+    for floor, title in titles {
+      if tiles[floor] == held { lines.push("{place}. {title} {held}") }
+    }
+  }
+
+  "Final count of tiles {lines.join(" ")} Total 500"
+}
+
+fn audit_ending(game: Model, printed: Str) {
+  prose = squeezed(printed)
+  expect prose.contains("The pagoda is standing.") and prose.contains("spirit of cooperation")
+  expect prose.contains("moves to adjourn") == (game.jolts.size < 12)
+
+  swayed = game.jolts.sum(parts => inches(parts)).with_noun("inch", "inches")
+  expect prose.contains(match game.jolts.size {
+    0 => "kept perfectly still"
+    count => "In {count.with_noun("jolt", "jolts")} it swayed {swayed} in all."
+  })
+
+  expect prose.contains("A rigid tower would have swayed {5 * game.jolts.size}.")
+    == game.jolts.any(parts => inches(parts) < 5)
+
+  lies = game.jolts.sum(parts => parts.count(part => part.said != part.leaned))
+  yours = game.jolts.count(parts => parts[2].said != parts[2].leaned)
+  expect between(prose, "The minutes record ", ".")
+    == if lies == 0 {
+      "no lies"
+    } else {
+      "{lies.with_noun("lie", "lies")}, {yours} by the third floor"
+    }
+
+  tiles = List.filled_by(5, floor => game.tiles(floor))
+  expect prose.contains("{expected_count(tiles)} {expected_verdict(tiles)}")
+}
+
 // Returns the input that plays these moves.
 pub fn input_for(moves: [Move]) -> Text {
   moves.map(move => "{move.said} {move.bid}\n{move.lean}\n").join("")
@@ -95,7 +144,8 @@ pub fn input_for(moves: [Move]) -> Text {
 
 // `moves` has the player's move in each jolt that was finished.
 pub fn audit_game(output: Str, moves: [Move]) {
-  jolts = output.cut_text("--- Afterward").0.split_text("--- Jolt ")
+  (played, some(ending)) = output.cut_text("--- Afterward") else panic("the game has no ending")
+  jolts = played.split_text("--- Jolt ")
   expect output.count("Sway: ") == moves.size
 
   var game = Model {}
@@ -103,4 +153,6 @@ pub fn audit_game(output: Str, moves: [Move]) {
     expect jolts[index + 1].starts_with("{index + 1} of 12 ")
     audit_jolt(edit game, jolts[index + 1], move)
   }
+
+  audit_ending(game, ending)
 }

@@ -121,6 +121,24 @@ test "any whole game agrees with the model" (seed: Int, moves: [Move; 12]) with 
   with_game(() => audit_game(transcript(input_for(moves), seed), moves))
 }
 
+test "games with a rare result agree with the model" with scenarios {
+  honest = Move { said: :left, bid: 2, lean: :left }
+  lying = Move { said: :left, bid: 1, lean: :right }
+  (seed, move, jolts, rarity) = each(
+    (6, honest, 12, "You win."),
+    (40, honest, 12, "You tie"),
+    (18, lying, 12, "goes to the fourth floor and the top floor."),
+    (1, lying, 12, "Nobody swung"),
+    (6, honest, 1, "no lies"),
+  )
+  moves = List.filled(jolts, move)
+  with_game(() => {
+    output = transcript(input_for(moves), seed)
+    expect output.contains(rarity)
+    audit_game(output, moves)
+  })
+}
+
 test "any game keeps the rules, as far as a player can see" (
   seed: Int,
   moves: [Move; 12],
@@ -141,6 +159,7 @@ test "any game keeps the rules, as far as a player can see" (
   with_game(() => {
     output = transcript(input, seed)
     audit(output, finished)
+    audit_game(output, moves[..if played % 16 > 11 { 12 } else { finished }])
 
     prose = output.replace("\n", " ")
     expect prose.contains("The pagoda is standing.") and prose.contains("spirit of cooperation")
