@@ -51,6 +51,36 @@ fn audit_debate(edit game: Model, printed: Str, move: Move) {
   }
 }
 
+fn letter(side: Side) -> Text { side.name.first_bytes(1).upper_ascii() }
+
+// Returns a jolt's cells in the minutes, such as ">L4! R* -5".
+fn expected_cells(parts: Parts, index: Int, has_happened: Bool) -> Text {
+  var cells = List<Text>()
+  for floor, part in parts {
+    edge = if floor == index % 5 { "|>" } else { "| " }
+    tone = if part.bid >= 4 { "!" } else { "" }
+    lie = if part.said != part.leaned { "*" } else { " " }
+    deed = "{letter(part.leaned)}{lie}{signed(part.gain).pad_start(3)}"
+    cells.push("{edge}{letter(part.said)}{part.bid}{tone} {if has_happened { deed } else { "" }}")
+  }
+
+  squeezed(cells.join(" "))
+}
+
+// When it's time to lean, the minutes hold all that the model works out the others' leans from.
+fn audit_minutes(game: Model, printed: Str) {
+  var rows: List<Text> = ["Jolt | {headings.join(" | ")} | Sway"]
+  for index, parts in game.jolts {
+    cells = expected_cells(parts, index, has_happened: true)
+    rows.push("{index + 1} {cells} | {inches(parts)} {crowded_side(parts)}")
+  }
+
+  rows.push("now {expected_cells(game.coming, game.jolts.size, has_happened: false)} |")
+  rows.push("Tiles | {List.filled_by(5, floor => "{game.tiles(floor)}").join(" | ")} |")
+  written = between(printed, "MINUTES, taken by the central pillar\n", "\n\"")
+  expect written.lines().map(row => squeezed(row)) == rows
+}
+
 // Each floor is drawn where it leaned, beside its own word, gain and tiles.
 fn audit_picture(game: Model, parts: Parts, printed: Str) {
   rows = printed.lines().filter(line => line.has('|') and line.contains(" leaned ")).reversed()
@@ -83,6 +113,7 @@ fn expected_payout(parts: Parts) -> Text {
 
 fn audit_jolt(edit game: Model, printed: Str, move: Move) {
   audit_debate(edit game, printed, move)
+  audit_minutes(game, printed)
 
   parts = game.shake(move.lean)
   audit_picture(game, parts, printed)
@@ -137,9 +168,9 @@ fn audit_ending(game: Model, printed: Str) {
   expect prose.contains("{expected_count(tiles)} {expected_verdict(tiles)}")
 }
 
-// Returns the input that plays these moves.
+// Returns the input that plays these moves, and reads the minutes before each lean.
 pub fn input_for(moves: [Move]) -> Text {
-  moves.map(move => "{move.said} {move.bid}\n{move.lean}\n").join("")
+  moves.map(move => "{move.said} {move.bid}\nminutes\n{move.lean}\n").join("")
 }
 
 // `moves` has the player's move in each jolt that was finished.
@@ -147,6 +178,8 @@ pub fn audit_game(output: Str, moves: [Move]) {
   (played, some(ending)) = output.cut_text("--- Afterward") else panic("the game has no ending")
   jolts = played.split_text("--- Jolt ")
   expect output.count("Sway: ") == moves.size
+  expect not output.lower_ascii().contains("nail")
+  expect output.lines().all(line => line.size <= 80)
 
   var game = Model {}
   for index, move in moves {

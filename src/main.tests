@@ -1,6 +1,6 @@
 // These tests run the real main on a simulated machine.
 import server/scenarios { becomes_true, run_command, start_command }
-import ./audit as auditing { audit_game, input_for }
+import ./audit { audit_game, input_for }
 import ./model { Move }
 
 fn with_game(scene: fn()) { scenarios.run(main, autostart: false, scene) }
@@ -70,53 +70,6 @@ test "a bad option is refused" with scenarios {
   with_game(() => { expect run_command("--seed oak").exit_code == 2 })
 }
 
-// One floor's part in a jolt, as printed in the minutes.
-data Entry { spoke_first: Bool, said: u8, bid: Int, leaned: u8, gain: Int }
-
-// Reads a cell such as ">L4! R* -5".
-fn entry_of(cell: Str) -> Entry {
-  gain = cell[7..].trim().to_int() else panic("no gain in {cell}")
-  Entry { spoke_first: cell[0] == '>', said: cell[1], bid: cell[2] - '0', leaned: cell[5], gain }
-}
-
-// Checks the habits, stakes and sway against the printed minutes, using none of the game's code.
-fn audit(output: Str, jolts: Int) {
-  rows =
-    output.lines().filter(line => line.first_bytes(5).trim().to_int() is not none and line.has('|'))
-  sways = output.lines().filter_map(line => line.cut_text("Sway: ").1)
-  expect rows.size == jolts
-
-  var ground_lost = false, confident: u8? = none
-  for index, row in rows {
-    cells = row.split('|').list()
-    entries = cells[1..6].map(cell => entry_of(cell))
-    first = entries.find_where(entry => entry.spoke_first) else panic("nobody opened {row}")
-    for turn in 0..5 {
-      speaker = (first + turn) % 5
-      if speaker == 4 and confident is some(side) { expect entries[4].said == side }
-      if entries[speaker].bid >= 4 { confident = entries[speaker].said }
-    }
-
-    expect (entries[0].leaned != entries[0].said) == ground_lost
-    expect (entries[1].leaned != entries[1].said) == (entries[1].bid >= 4)
-    expect entries.count(entry => entry.said == entries[3].leaned) <= 2
-    expect entries[4].leaned == (confident else entries[4].said)
-    ground_lost = entries[0].gain < 0
-
-    lefts = entries.count(entry => entry.leaned == 'L')
-    (crowded, toward) = if lefts > 2 { (u8('L'), "left") } else { (u8('R'), "right") }
-    inches = (lefts - (5 - lefts)).abs()
-    expect cells[6].trim() == "{inches} {toward}"
-    expect sways[index].starts_with("{inches} inch") and sways[index].ends_with("{toward}.")
-
-    honest_winners = entries.count(entry => entry.leaned != crowded and entry.leaned == entry.said)
-    expect entries.sum(entry => entry.gain) == 0
-    for entry in entries.filter(entry => entry.leaned == crowded) {
-      expect entry.gain == if inches == 5 { 0 } else { -entry.bid - honest_winners }
-    }
-  }
-}
-
 test "any whole game agrees with the model" (seed: Int, moves: [Move; 12]) with scenarios {
   with_game(() => audit_game(transcript(input_for(moves), seed), moves))
 }
@@ -139,32 +92,20 @@ test "games with a rare result agree with the model" with scenarios {
   })
 }
 
-test "any game keeps the rules, as far as a player can see" (
+type Finished = Int where 0 <= it <= 11
+
+data Departure { finished: Finished, has_spoken: Bool, says_so: Bool }
+
+test "any game that's left early agrees with the model" (
   seed: Int,
   moves: [Move; 12],
-  played: u8,
+  departure: Departure,
 ) with scenarios {
-  // Past 11, the game is played to its end, and the minutes are read just before the last lean.
-  finished = min(Int(played) % 16, 11)
-  var input = "nails\nhint\n"
-  for index, move in moves[..finished + 1] {
-    input.add("{move.said} {move.bid}\n")
-    if index == finished {
-      input.add(if played % 16 > 11 { "minutes\n" } else { "minutes\nquit\n" })
-    }
+  played = moves[..departure.finished]
+  dropped = moves[departure.finished]
+  var input = "nails\nhint\n{input_for(played)}"
+  if departure.has_spoken { input.add("{dropped.said} {dropped.bid}\nminutes\n") }
+  if departure.says_so { input.add("quit\n{input_for([dropped])}") }
 
-    input.add("{move.lean}\n")
-  }
-
-  with_game(() => {
-    output = transcript(input, seed)
-    audit(output, finished)
-    audit_game(output, moves[..if played % 16 > 11 { 12 } else { finished }])
-
-    prose = output.replace("\n", " ")
-    expect prose.contains("The pagoda is standing.") and prose.contains("spirit of cooperation")
-    expect prose.contains("Total         500 ")
-    expect not prose.lower_ascii().contains("nail")
-    expect output.lines().all(line => line.size <= 80)
-  })
+  with_game(() => audit_game(transcript(input, seed), played))
 }
