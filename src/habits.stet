@@ -82,11 +82,7 @@ pub fn leans(meeting: Meeting, yours: Side) -> Leans {
   claim follows_confidence(meeting, result[4])
   claim if meeting.speeches.all(speech => speech.said.bid < 4) { result[4] == words[4].side }
 
-  prove every jolt: stakes.Jolt {
-    (jolt.outcome(:ground) is :lost) == (jolt.gain(:ground) < 0)
-  } by {
-    stakes.the_crowd_pays(jolt, :ground)
-  }
+  prove every jolt: stakes.Jolt { (jolt.outcome(:ground) is :lost) == (jolt.gain(:ground) < 0) }
 
   said = meeting.announcements()
   by_floor(floor => {
