@@ -5,6 +5,7 @@
 - **Who pays the extra for honesty?** The total can't change, so it comes from the losers, on top of their bids.
 - **Does the ground floor lie after every loss?** The spec says "only after". Here it always does, on the very next jolt, so that the habit can be learned.
 - **What does the top floor copy?** The side that was announced, since it can't see a lean. It doesn't copy the bid.
+- **Does the silence about nails cover the command line?** Here it covers only the meeting. An unknown option such as `--nails` is named in its error message, like any other.
 
 ## Rules that must always hold
 1. Tiles only change hands: the total never changes, and nobody owes tiles that they don't have.
@@ -19,7 +20,7 @@
 The first four give the habits away.
 - The ground floor lies exactly when it lost tiles in the jolt before.
 - The second floor lies exactly when it sounds confident.
-- The fourth floor announces the side that fewer have named so far, and leans to the side that fewer of all five named.
+- The fourth floor announces the side that fewer have named so far in this jolt, or either side at a tie, and leans to the side that fewer of all five named.
 - The top floor announces the side of the last confident speaker, even from an earlier jolt, and leans with the last one that it heard before the jolt. It never sounds confident itself. Until somebody has, it picks a side and keeps its word.
 - The ground floor speaks first in the first jolt, and the first word then moves up a floor each time. Turns go up the building and round to the ground.
 - Two winners split the losers' bids in proportion to their own. The smaller share is rounded down, but is at least one tile. Between equal bids, an odd tile goes to the lower floor.
