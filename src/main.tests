@@ -50,6 +50,19 @@ test "a mistake is explained, and costs nothing" with scenarios {
   })
 }
 
+// Returns the line that's printed after this is typed as the first announcement.
+fn reply_to(line: Str) -> Text {
+  output = transcript("{line}\n")
+  rest = output.cut_text("1 to 5 tiles)\n").1 else panic("no question in {output}")
+  rest.cut('\n').0
+}
+
+test "a legal bid in the wrong words is shown the right ones" with scenarios {
+  with_game(() => {
+    expect reply_to(each("left 3 tiles", "r 1 tile", "LEFT 4!", "left - 3")).contains("\"left 2\"")
+  })
+}
+
 test "leaving before the lean returns every bid" with scenarios {
   with_game(() => {
     output = transcript(each("", "quit\nl5\nl\n", "l5\n", "l5\nq\nl\n"))
