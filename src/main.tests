@@ -1,6 +1,7 @@
 // These tests run the real main on a simulated machine.
 import server/scenarios { becomes_true, run_command, start_command }
 import ./audit { audit_game, input_for }
+import ./floors { Side }
 import ./model { Move }
 
 fn with_game(scene: fn()) { scenarios.run(main, autostart: false, scene) }
@@ -60,6 +61,24 @@ fn reply_to(line: Str) -> Text {
 test "a legal bid in the wrong words is shown the right ones" with scenarios {
   with_game(() => {
     expect reply_to(each("left 3 tiles", "r 1 tile", "LEFT 4!", "left - 3")).contains("\"left 2\"")
+  })
+}
+
+test "any try at an announcement is played, or is shown a line that would be" (
+  side: Side,
+  gap: Text,
+  bid: Int?,
+  tail: Text,
+) with scenarios {
+  line = "{side}{gap}{bid.map(tiles => "{tiles}") else ""}{tail}".replace("\n", " ")
+  with_game(() => {
+    reply = reply_to(line)
+    if reply.starts_with("  You ") { return }
+    if line.lower_ascii().contains("nail") and reply.contains("long silence") { return }
+
+    example = reply.split('"').get(1) else panic("no example in: {reply}")
+    expect reply_to(example).starts_with("  You ")
+    expect reply.size <= 80
   })
 }
 
