@@ -4,7 +4,7 @@ import ./floors { Announcement, Bid, Side }
 pub type Command =
   | announce(Announcement)
   | lean(Side)
-  | bad_bid
+  | bad_bid  // What follows the side isn't just a number from 1 to 5.
   | minutes
   | hint
   | help

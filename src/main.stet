@@ -72,7 +72,9 @@ fn ask_announcement(edit input: io.Reader, meeting: Meeting) -> Announcement? {
     match try ask(edit input, meeting, "Your announcement? (left or right, and 1 to 5 tiles)") {
       :announce(said) => return said
       :lean(side) => Console.print("An opinion needs tiles behind it, as in \"{side} 2\".")
-      :bad_bid => Console.print("The standing orders allow a bid of 1, 2, 3, 4 or 5 tiles.")
+      :bad_bid => Console.print(
+        "The standing orders allow only a side and a number from 1 to 5, as in \"left 2\"."
+      )
       else => Console.print("The pillar cannot minute that. Try \"left 2\", or \"help\".")
     }
   }
