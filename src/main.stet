@@ -112,14 +112,16 @@ fn play(edit meeting: Meeting, seed: Int) {
 }
 
 fn main() -> u8 {
-  // A meeting that opens gets its ending, however it stops.
+  // A meeting that opens gets its ending, however it stops, and the ending is printed.
   claim after report.opening(_) returned _ { ending.closing returned _ }
+  claim after ending.closing(_) returned text { Console.print(text) called }
 
   options = cli.read<Options>("five-floors") catch e { return cli.report(e) }
   seed = options.seed else (1 + Random.below(999_999))
   var meeting = Meeting.new(), exit_code: u8 = 0
   Console.print(report.opening(seed))
   play(edit meeting, seed) catch e { exit_code = io.report(2, "five-floors: {e}") }
-  Console.print("\n{ending.closing(meeting)}")
+  Console.print("")
+  Console.print(ending.closing(meeting))
   exit_code
 }
