@@ -52,6 +52,23 @@ claim before ending.closing(ended) {
   }
 }
 
+// The meeting stops short of its twelve jolts only if you quit, or your input ends or fails.
+claim before ending.closing(ended) {
+  ended.jolts.size == 12
+    or (last io.Reader.read_line returned some(line) and commands.parse(line) is :quit)
+    or last io.Reader.read_line returned none
+    or io.Reader.read_line failed
+}
+
+// A remark is chosen for the speech or the jolt that has just happened.
+claim before Remarks.on_speech(_, seen, speech) {
+  last Meeting.hear(state, _) returned _
+    and identical(seen, state)
+    and speech == state.speeches.last()
+}
+
+claim before Remarks.on_jolt(_, jolt) { last Meeting.shake returned shaken and jolt == shaken }
+
 // Returns the next command that isn't dealt with here, or none if the player has left.
 fn ask(edit input: io.Reader, meeting: Meeting, question: Str) -> Command? {
   loop {
