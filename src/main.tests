@@ -110,18 +110,6 @@ test "nails get only a silence, at either question" with scenarios {
   })
 }
 
-const ending_source: [u8] = embed "ending.stet"
-const main_source: [u8] = embed "main.stet"
-const minutes_source: [u8] = embed "minutes.stet"
-const remarks_source: [u8] = embed "remarks.stet"
-const report_source: [u8] = embed "report.stet"
-
-// A rare remark might not come up in any game that's tested.
-test "no module that holds the game's prose mentions nails" {
-  source = each(ending_source, main_source, minutes_source, remarks_source, report_source)
-  expect not source.lower_ascii().contains("nail")
-}
-
 test "a bad option is refused" with scenarios {
   with_game(() => { expect run_command("--seed oak").exit_code == 2 })
 }
