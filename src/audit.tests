@@ -111,12 +111,24 @@ fn expected_payout(parts: Parts) -> Text {
   "The {crowded_side(parts)} is crowded, and loses {pot(parts)} tiles to {names}.{extra}"
 }
 
+// These go by the number of times that the lean changes on the way up.
+const shapes = [
+  "goes over in one piece, thinks better of it, and comes back",
+  "bends in one place",
+  "wriggles",
+  "snakes",
+  "snakes perfectly",
+]
+
 fn audit_jolt(edit game: Model, printed: Str, move: Move) {
   audit_debate(edit game, printed, move)
   audit_minutes(game, printed)
 
   parts = game.shake(move.lean)
   audit_picture(game, parts, printed)
+  runs = parts.chunks_by(part => part.leaned)
+  expect squeezed(between(printed, "\nThe building ", ".")) == shapes[runs.size - 1]
+
   sway = "{inches(parts).with_noun("inch", "inches")} to the {crowded_side(parts)}"
   expect squeezed(between(printed, "Sway: ", "Minuted: ")) == "{sway}. {expected_payout(parts)}"
 }
