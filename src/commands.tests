@@ -17,6 +17,13 @@ test "a side alone is a lean" {
   expect parse(each("Right ", "r")) == :lean(:right)
 }
 
+test "each other command is known by all of its names" {
+  expect parse(each("minutes", "m")) == :minutes
+  expect parse(each("hint", "hints")) == :hint
+  expect parse(each("help", "h", "?", "rules")) == :help
+  expect parse(each("quit", "q", "exit")) == :quit
+}
+
 test "a bid is a whole number from 1 to 5" {
   expect parse(each("l0", "l6", "left -1", "r 2.5", "r 3 4", "r 99999999999999999999999"))
     == :bad_bid

@@ -98,6 +98,12 @@ test "the minutes and the hints can be read at either question" with scenarios {
   })
 }
 
+test "help repeats the opening's rules, at either question" with scenarios {
+  with_game(() => {
+    expect transcript("help\nl2\nhelp\n").count(report.rules()) == 3
+  })
+}
+
 test "nails get only a silence, at either question" with scenarios {
   with_game(() => {
     silence = "There is a long silence. The pillar writes nothing down."

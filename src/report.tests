@@ -19,6 +19,12 @@ test "a caption has the word, the lean, the gain and the tiles" {
     == "You     said left,  leaned right  +12  (112)"
 }
 
+test "the rules give the game's own figures" {
+  expect rules().starts_with("There are 12 jolts. Everyone starts with 100 roof tiles;")
+  expect rules().contains("bids 1 to {floors.max_bid} tiles")
+  expect rules().contains("A bid of {habits.confident_bid} or {floors.max_bid} SOUNDS CONFIDENT")
+}
+
 test "a tie shares a place" {
   expect standings([90, 110, 110, 95, 95]) == """
     Final count of tiles
