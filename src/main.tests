@@ -120,6 +120,20 @@ test "a bad option is refused" with scenarios {
   with_game(() => { expect run_command("--seed oak").exit_code == 2 })
 }
 
+test "the silence about nails doesn't cover the command line" with scenarios {
+  with_game(() => { expect run_command("--nails").stderr.contains("--nails") })
+}
+
+test "Ctrl-C stops the program at once, with no ending" with scenarios {
+  with_game(() => {
+    game = start_command("", has_terminal: true)
+    expect becomes_true(1s, () => game.terminal_output().contains("Your announcement?"))
+    game.signal(:int)
+    expect game.wait_for_exit(1s) == 130
+    expect not game.terminal_output().contains("Afterward")
+  })
+}
+
 test "any whole game agrees with the model" (seed: Int, moves: [Move; 12]) with scenarios {
   with_game(() => audit_game(transcript(input_for(moves), seed), moves))
 }
