@@ -90,6 +90,17 @@ test "leaving before the lean returns every bid" with scenarios {
   })
 }
 
+test "leaving while ahead wins nothing" with scenarios {
+  (input, settled, tiles) =
+    each(("l2\nl\nquit\n", 1, 109), ("l2\nl\n".repeat(11) + "l2\n", 11, 123))
+  with_game(() => {
+    output = transcript(input, 6)
+    expect output.contains("  1. You           {tiles}\n")
+    expect output.lines().last()
+      == "The meeting stands adjourned after {settled} of 12 jolts. Nobody wins."
+  })
+}
+
 test "the minutes and the hints can be read at either question" with scenarios {
   with_game(() => {
     output = transcript("minutes\nhint\nl2\nm\nhint\nr\n")
