@@ -177,7 +177,17 @@ fn audit_ending(game: Model, printed: Str) {
     }
 
   tiles = List.filled_by(5, floor => game.tiles(floor))
-  expect prose.contains("{expected_count(tiles)} {expected_verdict(tiles)}")
+  if game.jolts.size == 12 {
+    expect prose.contains("{expected_count(tiles)} {expected_verdict(tiles)}")
+    expect not prose.contains("Nobody wins")
+  } else {
+    adjourned = "The meeting stands adjourned after {game.jolts.size} of 12 jolts. Nobody wins."
+    expect prose.ends_with("{expected_count(tiles)} {adjourned}")
+    expect printed.lines().last() == adjourned
+    for result in ["You win", "You tie", "goes to", "Everyone has"] {
+      expect not prose.contains(result)
+    }
+  }
 }
 
 // Returns the input that plays these moves, and reads the minutes before each lean.

@@ -70,6 +70,17 @@ fn verdict(tiles: [Int; 5]) -> Text {
 }
 
 pub fn closing(meeting: Meeting) -> Text {
+  // Nobody is judged to win or tie but on the tiles that twelve jolts have left.
+  claim before verdict(tiles) { meeting.jolts.size == 12 and tiles == meeting.tiles }
+  claim if meeting.jolts.size == 12 { verdict called }
+
+  // A shorter meeting ends with this line, whoever leads.
+  claim if meeting.jolts.size < 12 {
+    result.ends_with(
+      "\nThe meeting stands adjourned after {meeting.jolts.size} of 12 jolts. Nobody wins."
+    )
+  }
+
   praise = "I have never seen such a spirit of cooperation."
   """
     {"--- Afterward ".pad_end(78, '-')}

@@ -12,6 +12,11 @@ expect_ending() {
   expect_count 1 'Total         500'
 }
 
+expect_adjourned_after() {
+  verdict="The meeting stands adjourned after $1 of 12 jolts. Nobody wins."
+  [ "$(tail -n 1 out)" = "$verdict" ] || { echo "expected '$verdict'"; tail -n 3 out; exit 1; }
+}
+
 for _ in 1 2 3 4 5 6; do printf 'left 4\nright\nr1\r\nr\r\n'; done > moves
 "$PROGRAM" < moves > out
 expect_count 12 'Sway: '
@@ -24,6 +29,7 @@ seed=$(sed -n 's/^Extraordinary meeting no\. //p' out)
 "$PROGRAM" < /dev/null > out
 expect_count 0 'Sway: '
 expect_ending
+expect_adjourned_after 0
 
 # A 20 MB line, bytes that aren't text and 100,000 mistakes don't stop the game.
 {
@@ -42,3 +48,4 @@ status=0
 [ "$status" = 2 ] || { echo "expected exit code 2, but got $status"; exit 1; }
 grep -q 'standard input' errors
 expect_ending
+expect_adjourned_after 0
