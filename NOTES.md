@@ -1,7 +1,6 @@
 # Notes
 
 ## Open questions about the spec
-- **Can you win by leaving early?** Here you can: with `--seed 6`, `l2`, `l` and `quit` earn "You win" after one jolt. Quitting at the lean also takes back a bid that was about to be lost. The alternative is to name a winner only after all 12 jolts.
 - **May an announcement be typed the way it's printed?** Here `left 3 tiles`, `left, 3` and `LEFT 4!` are refused, with an example of what to type. The alternative is to accept them.
 
 ## Rules that must always hold
@@ -12,6 +11,7 @@
 5. The sway that I'm told about is the one that the leans made.
 6. The pagoda always survives, and the engineer always praises its cooperation.
 7. Nails are never discussed.
+8. Nobody is named a winner, or said to tie, unless all twelve jolts were played.
 
 ## Other rules that a player would notice
 The first four give the habits away.
@@ -25,6 +25,7 @@ The first four give the habits away.
 - Two winners split the losers' bids in proportion to their own. The smaller share is rounded down, but is at least one tile. Between equal bids, an odd tile goes to the lower floor.
 - The building sways an inch for each lean that no opposite lean cancels.
 - Quitting, or the end of the input, drops the unfinished jolt with its bids. The engineer still visits, the tiles are counted, and the exit code is 0. Input that can't be read ends the meeting in the same way, but with an error message and exit code 2.
+- A meeting that stops before its twelfth jolt is settled, in any of those ways, has no winner. The final count still gives places, and the last line is "The meeting stands adjourned after N of 12 jolts. Nobody wins.", where N jolts were settled.
 - Ctrl-C stops the program at once, with no ending.
 - A line may be of any length.
 - A line that isn't understood costs nothing, and the question is asked again. A line with a word that begins with "nail" gets only a silence.

@@ -1,6 +1,6 @@
 // The end of the meeting: the pagoda stands, an engineer visits, and the tiles are counted.
 import ./floors { Floor }
-import ./meeting { Meeting }
+import ./meeting { Meeting, jolt_count }
 import ./picture
 import ./report { mention, paragraph, place }
 import ./stakes { Jolt }
@@ -82,6 +82,12 @@ pub fn closing(meeting: Meeting) -> Text {
   }
 
   praise = "I have never seen such a spirit of cooperation."
+  last_word = if meeting.is_over() {
+    paragraph(verdict(meeting.tiles))
+  } else {
+    "The meeting stands adjourned after {meeting.jolts.size} of {jolt_count} jolts. Nobody wins."
+  }
+
   """
     {"--- Afterward ".pad_end(78, '-')}
     {paragraph(survival(meeting))}
@@ -95,6 +101,6 @@ pub fn closing(meeting: Meeting) -> Text {
 
     {report.standings(meeting.tiles)}
 
-    {paragraph(verdict(meeting.tiles))}
+    {last_word}
     """
 }
