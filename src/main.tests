@@ -58,6 +58,13 @@ fn reply_to(line: Str) -> Text {
   rest.cut('\n').0
 }
 
+test "a move is played when it's typed as the game prints it" with scenarios {
+  with_game(() => {
+    expect reply_to("left, 3 tiles") == "  You           left, 3 tiles"
+    expect reply_to("LEFT, 5 tiles!") == "  You           LEFT, 5 tiles!"
+  })
+}
+
 test "a legal bid in the wrong words is shown the right ones" with scenarios {
   with_game(() => {
     expect reply_to(each("left 3 tiles", "r 1 tile", "LEFT 4!", "left - 3")).contains("\"left 2\"")
