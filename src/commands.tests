@@ -1,3 +1,7 @@
+import ./floors { Floor }
+import ./meeting { Speech }
+import ./report
+
 test "an announcement may be long or short" {
   expect parse(each("left 3", "l3", "  LEFT\t3 ", "L 3"))
     == :announce(Announcement { side: :left, bid: 3 })
@@ -10,6 +14,13 @@ test "every announcement is read as itself" {
     each(("left", Side.left), ("l", Side.left), ("right", Side.right), ("r", Side.right))
   bid = each(1..=5)
   expect parse("{word}{each("", " ")}{bid}") == :announce(Announcement { side, bid: Bid(bid) })
+}
+
+test "every announcement is read back as any floor is printed saying it" {
+  floor = each(Floor.all)
+  said = Announcement { side: each(Side.all), bid: Bid(each(1..=floors.max_bid)) }
+  printed = report.speech_line(Speech { floor, said }, none)
+  expect parse(printed.trim().trim_prefix(floor.title)) == :announce(said)
 }
 
 test "a side alone is a lean" {

@@ -65,6 +65,33 @@ test "a move is played when it's typed as the game prints it" with scenarios {
   })
 }
 
+// Returns the player's announcements, as they're printed in the debates and then in the minutes.
+fn printed_moves(output: Str) -> (List<Text>, List<Text>) {
+  var spoken = List<Text>(), minuted = List<Text>()
+  for line in output.lines() {
+    if line.strip_prefix("  You ") is some(words) { spoken.push(words.trim()) }
+    if line.split('|').list() is ["  now ", _, _, cell, ..] {
+      minuted.push(cell.trim().trim_prefix(">"))
+    }
+  }
+
+  (spoken, minuted)
+}
+
+// Returns what `input_for` does, with these words for the announcements.
+fn input_saying(words: [Text], moves: [Move]) -> Text {
+  List.filled_by(moves.size, at => "{words[at]}\nminutes\n{moves[at].lean}\n").join("")
+}
+
+test "any game is repeated by typing back its moves" (seed: Int, moves: [Move; 12]) with scenarios {
+  with_game(() => {
+    output = transcript(input_for(moves), seed)
+    (spoken, minuted) = printed_moves(output)
+    expect transcript(input_saying(spoken, moves), seed) == output
+    expect transcript(input_saying(minuted, moves), seed) == output
+  })
+}
+
 test "a legal bid in the wrong words is shown the right ones" with scenarios {
   with_game(() => {
     expect reply_to(each("left 3 tiles", "r 1 tile", "LEFT 4!", "left - 3")).contains("\"left 2\"")

@@ -1,4 +1,6 @@
+import ./commands
 import ./examples { announcement_of, leans_of }
+import ./floors { Bid }
 
 test "the minutes show each jolt, and the debate so far" {
   var meeting = Meeting.new()
@@ -13,4 +15,9 @@ test "the minutes show each jolt, and the debate so far" {
     "  now |            |>R4!        | L2         |            |            |",
     "Tiles | 98         | 97         | 116        | 95         | 94         |",
   ]
+}
+
+test "every announcement is read back as the minutes print it" {
+  said = Announcement { side: each(Side.all), bid: Bid(each(1..=floors.max_bid)) }
+  expect commands.parse(word(said, is_first: false)) == :announce(said)
 }
