@@ -1,7 +1,7 @@
 # Notes
 
 ## Open questions about the spec
-- **May an announcement be typed the way it's printed?** Here `left 3 tiles`, `left, 3` and `LEFT 4!` are refused, with an example of what to type. The alternative is to accept them.
+- **Is the `>` in the minutes part of a move?** Here it isn't, since it only marks who spoke first. So `L4!` can be typed back, and `>L4!` is refused.
 
 ## Rules that must always hold
 1. Tiles only change hands: the total never changes, and nobody owes tiles that they don't have.
@@ -12,6 +12,8 @@
 6. The pagoda always survives, and the engineer always praises its cooperation.
 7. Nails are never discussed.
 8. Nobody is named a winner, or said to tie, unless all twelve jolts were played.
+9. Any side and bid that the game prints can be typed back just as printed, and is played as that side and bid.
+10. The same seed and the same moves give the same game as before, however I spell the moves.
 
 ## Other rules that a player would notice
 The first four give the habits away.
@@ -27,6 +29,8 @@ The first four give the habits away.
 - Quitting, or the end of the input, drops the unfinished jolt with its bids. The engineer still visits, the tiles are counted, and the exit code is 0. Input that can't be read ends the meeting in the same way, but with an error message and exit code 2.
 - A meeting that stops before its twelfth jolt is settled, in any of those ways, has no winner. The final count still gives places, and the last line is "The meeting stands adjourned after N of 12 jolts. Nobody wins.", where N jolts were settled.
 - Ctrl-C stops the program at once, with no ending.
+- An announcement is a side, an optional comma, the bid, an optional `tile` or `tiles` (either, with any bid) and one optional `!`. They come in that order, in any case, with or without spaces between. Only the bid makes it confident, so `LEFT, 2 tiles!` is just `left 2`.
+- Such a line with a bid outside 1 to 5 gets the reply that `left 6` gets. At the lean, whatever its bid, it gets "Bidding has closed".
 - A line may be of any length.
 - A line that isn't understood costs nothing, and the question is asked again. A line with a word that begins with "nail" gets only a silence.
 - The silence about nails covers only the meeting. An unknown option such as `--nails` is named in its error message, like any other.

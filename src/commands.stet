@@ -4,7 +4,7 @@ import ./floors { Announcement, Bid, Side }
 pub type Command =
   | announce(Announcement)
   | lean(Side)
-  | bad_bid  // What follows the side isn't just a number from 1 to 5.
+  | bad_bid  // The number after the side isn't from 1 to 5, or has stray words after it.
   | minutes
   | hint
   | help
@@ -24,14 +24,25 @@ table word_command(word: Str) -> Command {
 
 const not_letters = ascii_set_where(byte => byte is not 'a'..='z')
 
-// Takes "left 3", "L3" or "right", in any case and with any spacing.
+// Turns "3 tiles!", "3 tile" or "3!" into "3".
+fn bare_number(bid: Str) -> Str {
+  quiet = bid.trim_suffix("!").trim_end()
+  (quiet.strip_suffix("tiles") else quiet.trim_suffix("tile")).trim_end()
+}
+
+// Takes "left 3", "L3", "LEFT, 5 tiles!" or "right", in any case and with any spacing.
 pub fn parse(line: [u8]) -> Command {
   text = line.utf8_lossy().trim().lower_ascii()
   if text.split_in(not_letters).any(word => word.starts_with("nail")) { return :unmentionable }
 
   number_at = text.find_in(ascii_set("0123456789+-")) else return word_command(text)
-  :lean(side) = word_command(text[..number_at].trim()) else return :unknown
-  number = text[number_at..].to_int() else return :bad_bid
+  opening = text[..number_at].trim_end()
+  :lean(side) = word_command(opening.trim_suffix(",").trim_end()) else return :unknown
+  number = bare_number(text[number_at..]).parse_int() catch e {
+    // A comma is understood only in a line that's otherwise an announcement.
+    return if e is :malformed and opening.ends_with(",") { :unknown } else { :bad_bid }
+  }
+
   bid = Bid.of(number) else return :bad_bid
   :announce(Announcement { side, bid })
 }

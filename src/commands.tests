@@ -9,11 +9,56 @@ test "an announcement may be long or short" {
   expect parse("right 5") == :announce(Announcement { side: :right, bid: 5 })
 }
 
+// Returns every way to write these parts in order, with and without a space between each two.
+fn spacings(parts: [Text]) -> List<Text> {
+  var lines: List<Text> = [""]
+  for part in parts {
+    lines = lines.flat_map(line => ["{line}{part}", "{line} {part}"])
+  }
+
+  lines
+}
+
+// Returns every way to announce this side and bid, in small letters and in capitals.
+fn spellings(side: Str, bid: Str) -> List<Text> {
+  var lines = List<Text>()
+  for comma in ["", ","] {
+    for noun in ["", "tile", "tiles"] {
+      for shout in ["", "!"] { lines.append(spacings([side, comma, bid, noun, shout])) }
+    }
+  }
+
+  lines + lines.map(line => line.upper_ascii())
+}
+
 test "every announcement is read as itself" {
   (word, side) =
     each(("left", Side.left), ("l", Side.left), ("right", Side.right), ("r", Side.right))
   bid = each(1..=5)
-  expect parse("{word}{each("", " ")}{bid}") == :announce(Announcement { side, bid: Bid(bid) })
+  for line in spellings(word, "{bid}") {
+    expect parse(line) == :announce(Announcement { side, bid: Bid(bid) })
+  }
+}
+
+test "a bid may have a plus sign or leading zeros" {
+  expect parse(each("l+3", "left 03", "left, +3 tiles"))
+    == :announce(Announcement { side: :left, bid: 3 })
+}
+
+test "a bid outside 1 to 5 is a bad one, however it's spelled" {
+  for line in spellings("left", each("0", "6", "33", "-1", "99999999999999999999999")) {
+    expect parse(line) == :bad_bid
+  }
+}
+
+test "the parts of an announcement come in order, and at most once each" {
+  words = ["left", ",", "3", "tile", "tiles", "!", "s"]
+  allowed = Set.of(spellings("left", "3"))
+  var lines: List<Text> = [""]
+  for _ in 0..5 {
+    lines = lines.flat_map(line => words.map(word => "{line} {word}"))
+    for line in lines { expect (parse(line) is :announce(_)) == allowed.has(line) }
+  }
 }
 
 test "every announcement is read back as any floor is printed saying it" {
@@ -40,13 +85,21 @@ test "a bid is a whole number from 1 to 5" {
     == :bad_bid
 }
 
+test "a bid can't have other words after it" {
+  expect parse(each("left 3 bricks", "l3 tiless", "l3 tiletiles", "l3!!", "l3! tiles", "l3,"))
+    == :bad_bid
+}
+
 test "anything else is unknown" {
+  expect parse(each("left,", "left!", "left tiles", "l,,3", "left, 3 bricks", "left, 2.5", ">L4!"))
+    == :unknown
   expect parse(each("", "up 3", "3", "left right", "quit 3", "é3", "snail")) == :unknown
   expect parse([255, 0, '3']) == :unknown
 }
 
 test "one subject is out of order" {
-  expect parse(each("nails", "What about a NAIL?", "left 3 nails")) == :unmentionable
+  expect parse(each("nails", "What about a NAIL?", "left 3 nails", "LEFT, 3 NAILS!"))
+    == :unmentionable
 }
 
 test "no line is too strange to read" (line: List<u8>) { _ = parse(line) }

@@ -65,6 +65,23 @@ test "a move is played when it's typed as the game prints it" with scenarios {
   })
 }
 
+test "only the bid makes a move confident, and no spelling changes the game" with scenarios {
+  with_game(() => {
+    spelled =
+      "left, 3 tiles\nr\nRIGHT, 5 tiles!\nl\nLEFT, 2 tiles!\nl\nr,4tile\nr\nleft 1 tiles !\nquit\n"
+    expect transcript(spelled, 11) == transcript("l3\nr\nr5\nl\nl2\nl\nr4\nr\nl1\nquit\n", 11)
+  })
+}
+
+test "a bad or late bid gets the same reply, however it's spelled" with scenarios {
+  with_game(() => {
+    spelled = "left, 6 tiles\nRIGHT, 0 tiles!\nleft 3 nails\nleft 3 bricks\nright, 1 tile\nleft, 3 tiles\nLEFT, 6 tiles!\nleft\nquit\n"
+    output = transcript(spelled, 11)
+    expect output == transcript("left 6\nleft 6\nnails\nleft 6\nr1\nl3\nl6\nleft\nquit\n", 11)
+    expect output.count("standing orders") == 3 and output.count("Bidding has closed") == 2
+  })
+}
+
 // Returns the player's announcements, as they're printed in the debates and then in the minutes.
 fn printed_moves(output: Str) -> (List<Text>, List<Text>) {
   var spoken = List<Text>(), minuted = List<Text>()
@@ -94,7 +111,8 @@ test "any game is repeated by typing back its moves" (seed: Int, moves: [Move; 1
 
 test "a legal bid in the wrong words is shown the right ones" with scenarios {
   with_game(() => {
-    expect reply_to(each("left 3 tiles", "r 1 tile", "LEFT 4!", "left - 3")).contains("\"left 2\"")
+    expect reply_to(each("left 3 bricks", "r, 1 brick", "LEFT 4!!", "left - 3"))
+      .contains("\"left 2\"")
   })
 }
 
