@@ -29,6 +29,30 @@ test "a seed repeats a game" with scenarios {
   })
 }
 
+// Players keep seeds, so these minutes mustn't change from one version to the next.
+test "a seed gives the game that it always has" with scenarios {
+  with_game(() => {
+    moves = "l2\nl\nr5\nl\nl4\nr\nr1\nr\n".repeat(2) + "l2\nl\nr5\nl\nl4\nr\nr1\nminutes\n"
+    written = transcript(moves, 11).cut_text("central pillar\n").1 else panic("no minutes")
+    expect written.lines().first_items(14) == [
+      " Jolt | Ground     | Second     | You        | Fourth     | Top        | Sway",
+      "    1 |>L1  L  -3  | L3  L  -5  | L2  L  -4  | R3  R  +7  | R2  R  +5  | 1 left",
+      "    2 | L1  R* +2  |>L2  L  -3  | R5! L* -6  | R1  L* -2  | R3  R  +9  | 1 left",
+      "    3 | R4! R  -5  | L2  L +14  |>L4! R* -5  | R1  R  -2  | L1  R* -2  | 3 right",
+      "    4 | R4! L* +6  | L2  L  +5  | R1  R  -2  |>L4! R* -5  | L3  R* -4  | 1 right",
+      "    5 | L3  L  -3  | R5! L* -5  | L2  L  -2  | L4! R*+13  |>R3  L* -3  | 3 left",
+      "    6 |>R2  L* -3  | R5! L* -6  | R5! L* -6  | L3  L  -4  | R2  R +19  | 3 left",
+      "    7 | L2  R* -3  |>R4! L* +4  | L4! R* -5  | R1  R  -2  | L3  L  +6  | 1 right",
+      "    8 | R3  L* -4  | R4! L* -5  |>R1  R  +5  | L3  L  -4  | L3  R* +8  | 1 left",
+      "    9 | L1  R* -2  | L4! R* -5  | L2  L  +7  |>R2  R  -3  | R2  L* +3  | 1 right",
+      "   10 | L2  R* -2  | R2  R  -2  | R5! L* +4  | R1  L* +1  |>L1  R* -1  | 1 right",
+      "   11 |>R1  L* +2  | R3  R  -4  | L4! R* -5  | L4! R* -5  | L3  L +12  | 1 right",
+      "  now | L3         |>R4!        | R1         | L3         | R3         |",
+      "Tiles | 85         | 88         | 81         | 94         | 152        |",
+    ]
+  })
+}
+
 test "each question is shown before it's answered" with scenarios {
   with_game(() => {
     game = start_command("", has_terminal: true)
