@@ -180,7 +180,7 @@ test "leaving while ahead wins nothing" with scenarios {
 test "the minutes and the hints can be read at either question" with scenarios {
   with_game(() => {
     output = transcript("minutes\nhint\nl2\nm\nhint\nr\n")
-    expect output.count("MINUTES") == 2 and output.count("In the margin") == 2
+    expect output.count("MINUTES") == 2 and output.count(minutes.hints) == 2
     expect output.cut_text("Sway: ").1 == transcript("l2\nr\n").cut_text("Sway: ").1
   })
 }

@@ -1,3 +1,4 @@
+import random
 import ./commands
 import ./examples { announcement_of, leans_of }
 import ./floors { Bid }
@@ -20,4 +21,52 @@ test "the minutes show each jolt, and the debate so far" {
 test "every announcement is read back as the minutes print it" {
   said = Announcement { side: each(Side.all), bid: Bid(each(1..=floors.max_bid)) }
   expect commands.parse(word(said, is_first: false)) == :announce(said)
+}
+
+table Habit        | hint: Str {
+  sulks            | "Honest as a rule. Takes things hard, but not for long."
+  blusters         | "Compare its volume with its accuracy."
+  avoids_crowds    | "Believes all it hears, even from itself. Counts. Hates crowds."
+  follows_the_loud | "Has no ideas. Listens to the very end for someone who has."
+}
+
+// Returns the way that this floor would lean now, if it had this habit.
+fn Habit.lean(self, floor: Floor, meeting: Meeting) -> Side {
+  said = meeting.announcements()
+  own = said[Int(floor)]
+  has_lost = meeting.jolts.last() is some(jolt) and jolt.gain(floor) < 0
+  loud = meeting.speeches.last_where(speech => speech.said.bid >= 4)
+  match self {
+    :sulks => if has_lost { own.side.opposite() } else { own.side }
+    :blusters => if own.bid >= 4 { own.side.opposite() } else { own.side }
+    :avoids_crowds => if said.count(word => word.side is :left) > 2 { :right } else { :left }
+    :follows_the_loud => loud?.said.side else own.side
+  }
+}
+
+// Returns the floors that lean by this habit in every jolt of twenty games. The player is always
+// loud and honest, which is nobody's habit.
+fn floors_with(habit: Habit) -> List<Floor> {
+  var suspects = copy Floor.all[..], rng = random.new(1)
+  for _ in 0..20 {
+    var meeting = Meeting.new()
+    while not meeting.is_over() {
+      while meeting.next_speaker() is some(floor) {
+        meeting.hear(habits.announcement(meeting, floor, edit rng) else announcement_of("L4"))
+      }
+
+      leans = habits.leans(meeting, :left)
+      suspects.retain(floor => leans[Int(floor)] == habit.lean(floor, meeting))
+      _ = meeting.shake(leans)
+    }
+  }
+
+  suspects
+}
+
+test "each hint names the one floor that's seen to have its habit" {
+  habit = each(Habit.all)
+  named = hints.lines().filter_map(line => copy (try line.strip_suffix(habit.hint)).trim())
+  expect named.size == 1
+  expect named == floors_with(habit).map(floor => copy floor.title)
 }
