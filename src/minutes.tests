@@ -18,6 +18,21 @@ test "the minutes show each jolt, and the debate so far" {
   ]
 }
 
+test "the key explains the marks that the minutes make" {
+  // The ground floor speaks first, says left, bids 4, leans right and loses 5.
+  var meeting = Meeting.new()
+  for said in "L4 R1 R1 L1 R1".words() { meeting.hear(announcement_of(said)) }
+  jolt = meeting.shake(leans_of("RRRLR"))
+  expect habits.sounds_confident(jolt.said[0]) and not jolt.told_truth(:ground)
+  expect jolt.gain(:ground) == -5 and meeting.speeches[0].floor == :ground
+
+  [_, _, first_jolt, _, marks, order] = write_up(meeting).lines() else panic("not six lines")
+  cell = first_jolt.split('|').list()[1].trim()
+  expect marks
+    == "\"{cell[1..]}\": said left, bid 4, sounded confident; leaned right, a lie; lost 5."
+  expect order == "\"{cell[..1]}\" spoke first. Turns go up the building, and round to the ground."
+}
+
 test "every announcement is read back as the minutes print it" {
   said = Announcement { side: each(Side.all), bid: Bid(each(1..=floors.max_bid)) }
   expect commands.parse(word(said, is_first: false)) == :announce(said)
