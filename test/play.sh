@@ -42,6 +42,12 @@ expect_count 100002 'cannot minute'
 expect_count 12 'Sway: '
 expect_ending
 
+# A move is still played when it's spread over a 20 MB line.
+spaces() { head -c 5000000 /dev/zero | tr '\0' ' '; }
+{ for part in LEFT , 5 tiles; do printf '%s' "$part"; spaces; done; printf '!\n'; } | "$PROGRAM" > out
+expect_count 1 'You           LEFT, 5 tiles!'
+expect_ending
+
 # Input that can't be read is reported, and the pagoda still stands.
 status=0
 "$PROGRAM" < . > out 2> errors || status=$?
