@@ -1,9 +1,10 @@
 # Notes
 
 ## Open questions about the spec
-- **Is the `>` in the minutes part of a move?** Here it isn't, since it only marks who spoke first. So `L4!` can be typed back, and `>L4!` is refused.
+- **Is `accuse` the first word of `accuse: second wary`?** Here it is, since a word ends at anything but a letter, as it does for nails. So that line is shown the example, and `accused` isn't understood.
 
 ## Rules that must always hold
+These hold in a rebuilt meeting too, accusations included.
 1. Tiles only change hands: the total never changes, and nobody owes tiles that they don't have.
 2. The crowded side loses its bids to those who swung against it, and a winner who told the truth always gets extra.
 3. Nobody can peek at my lean.
@@ -14,12 +15,14 @@
 8. Nobody is named a winner, or said to tie, unless all twelve jolts were played.
 9. Any side and bid that the game prints can be typed back just as printed, and is played as that side and bid.
 10. The same seed and the same moves give the same game as before, however I spell the moves.
+11. An accusation is upheld exactly when it names the habit by which that floor leans all meeting.
+12. Until the carpenter speaks, only leans and rulings give a rebuilt floor's habit away: two rebuilt meetings with the same number and the same typing print the same until a lean or a ruling differs.
 
 ## Other rules that a player would notice
 The first four give the habits away.
 - The ground floor lies after every jolt in which it lost tiles, in the very next one, and at no other time.
-- The second floor lies exactly when it sounds confident.
-- The fourth floor announces the side that fewer have named so far in this jolt, or either side at a tie, and leans to the side that fewer of all five named.
+- The second floor, unless it's rebuilt, lies exactly when it sounds confident.
+- The fourth floor announces the side that fewer have named so far in this jolt, or either side at a tie. Unless it's rebuilt, it leans to the side that fewer of all five named.
 - The top floor announces the side of the last confident speaker, even from an earlier jolt, and leans with the last one that it heard before the jolt. It copies the announced side alone, and neither the bid nor the lean. It never sounds confident itself. Until somebody has, it picks a side and keeps its word.
 - The ground floor speaks first in the first jolt, and the first word then moves up a floor each time. Turns go up the building and round to the ground.
 - When all five lean the same way, no tile moves, and the ground floor doesn't count it as a loss.
@@ -31,7 +34,28 @@ The first four give the habits away.
 - Ctrl-C stops the program at once, with no ending.
 - An announcement is a side, an optional comma, the bid, an optional `tile` or `tiles` (either, with any bid) and one optional `!`. They come in that order, in any case, with or without spaces between. Only the bid makes it confident, so `LEFT, 2 tiles!` is just `left 2`.
 - Such a line with a bid outside 1 to 5 gets the reply that `left 6` gets. At the lean, whatever its bid, it gets "Bidding has closed".
+- The `>` in the minutes is no part of a move, so `L4!` can be typed back, and `>L4!` is refused.
 - A line may be of any length.
 - A line that isn't understood costs nothing, and the question is asked again. A line with a word that begins with "nail" gets only a silence.
 - The silence about nails covers only the meeting. An unknown option such as `--nails` is named in its error message, like any other.
 - Floors that finish with the same number of tiles share a place.
+
+In a rebuilt meeting:
+- The second and fourth floors each lean by a different one of six habits, and announce, bid and remark as in any meeting. So `--habits loud,counting` plays the same jolts as the ordinary meeting of that number.
+  - **loud** lies exactly when it sounds confident.
+  - **counting** leans to the side that fewer of all five named.
+  - **contrary** leans opposite to the side that the floor just below it announced.
+  - **nervous** leans away from the last jolt's crowded side, even if all five were on it. In the first jolt it keeps its word.
+  - **wary** leans opposite to where it expects me. It expects a lie if I lied in the last jolt, and otherwise the truth.
+  - **clinging** leans where it expects me. It expects a lie if I lied in more than half of the settled jolts, and otherwise the truth.
+- With `--rebuilt`, the meeting's number picks the pair. All 30 are about equally common, and follow no pattern.
+- `--habits` names the pair, with or without `--rebuilt`. It takes two different names in small letters, with a comma and no space between. Any other value is an error that names `--habits`, with exit code 2 and no meeting.
+- The rules list the six habits, and the two floors have hints that fit any of them.
+- An accusation is `accuse`, `second` or `fourth`, an optional `floor` and a habit, in any case, with any spaces between. It can be made at either question, which is then asked again.
+- If it's upheld, that floor pays me a tile for each jolt not yet settled, from 12 down to 1. If it's dismissed, I pay that floor 8, and am not told its habit.
+- Those tiles move at once, and stay moved if I leave. They count in every total, place and verdict, but in no jolt's gains, and change nobody's speech or lean.
+- Each of the two floors can be accused once. A second try is refused at no cost.
+- Any other line whose first word is `accuse` is shown an example, and uses up nothing. The silence about nails comes first. In an ordinary meeting, `accuse` isn't understood.
+- The minutes list the rulings in order, under the tiles.
+- After twelve jolts, the carpenter names both habits. An adjourned meeting keeps them secret.
+- When others win, the verdict stops at "There will be other earthquakes."
