@@ -1,4 +1,5 @@
 import ./examples { announcement_of, leans_of }
+import ./rebuilt { original }
 
 // Hears announcements such as "L1 R4", in speaking order.
 fn Meeting.hear_all(edit self, words: Str) {
@@ -14,37 +15,87 @@ fn after(words: Str) -> Meeting {
 test "the ground floor lies after a loss, but not after a win or a jolt with no payout" {
   (first, next) = each(("LLLRR", Side.right), ("LRRRL", Side.left), ("LLLLL", Side.left))
   var meeting = after("L1 L1 L1 L1 L1")
-  expect leans(meeting, :left)[0] == :left
+  expect leans(meeting, original, :left)[0] == :left
   _ = meeting.shake(leans_of(first))
   meeting.hear_all("L1 L1 L1 L1 L1")
-  expect leans(meeting, :left)[0] == next
+  expect leans(meeting, original, :left)[0] == next
 }
 
 test "the second floor lies when it sounds confident" {
-  expect leans(after("L1 L3 L1 L1 L1"), :left)[1] == :left
-  expect leans(after("L1 L4 L1 L1 L1"), :left)[1] == :right
+  expect leans(after("L1 L3 L1 L1 L1"), original, :left)[1] == :left
+  expect leans(after("L1 L4 L1 L1 L1"), original, :left)[1] == :right
 }
 
 test "your word can tip the fourth floor" {
-  expect leans(after("L1 R1 L1 R1 L1"), :left)[3] == :right
-  expect leans(after("L1 R1 R1 R1 L1"), :left)[3] == :left
+  expect leans(after("L1 R1 L1 R1 L1"), original, :left)[3] == :right
+  expect leans(after("L1 R1 R1 R1 L1"), original, :left)[3] == :left
 }
 
 test "the top floor keeps its word until somebody sounds confident" {
-  expect leans(after("L3 L3 L3 L3 R1"), :left)[4] == :right
+  expect leans(after("L3 L3 L3 L3 R1"), original, :left)[4] == :right
 }
 
 test "the top floor repeats the last confident word, and may hear another before it leans" (
   seed: u32,
 ) {
   var meeting = after("R5 L4 R3 R1 L1"), rng = random.new(seed)
-  _ = meeting.shake(leans(meeting, :left))
+  _ = meeting.shake(leans(meeting, original, :left))
   meeting.hear_all("R1 R1 R1")
   said = announcement(meeting, :top, edit rng) else panic("the top floor speaks for itself")
   expect said.side == :left and said.bid < 4
   meeting.hear(said)
   meeting.hear_all("R4")
-  expect leans(meeting, :left)[4] == :right
+  expect leans(meeting, original, :left)[4] == :right
+}
+
+// Returns the leans of the second and the fourth floor, such as "LR", if each had this habit. In
+// the earlier jolts everybody said left, and leaned as given. `words` go from the bottom up.
+fn leans_by(habit: Habit, words: Str, earlier: Str = "") -> Text {
+  var meeting = Meeting.new()
+  for leaned in earlier.words() {
+    meeting.hear_all("L1 L1 L1 L1 L1")
+    _ = meeting.shake(leans_of(leaned))
+  }
+
+  said = words.words().list()
+  while meeting.next_speaker() is some(floor) { meeting.hear_all(said[Int(floor)]) }
+
+  other: Habit = if habit is :loud { :wary } else { :loud }
+  second = leans(meeting, Pair { second: habit, fourth: other }, :left)[1]
+  fourth = leans(meeting, Pair { second: other, fourth: habit }, :left)[3]
+  "{second.name.first_bytes(1)}{fourth.name.first_bytes(1)}".upper_ascii()
+}
+
+test "a loud floor lies when its own bid is confident" {
+  expect leans_by(:loud, "L5 L3 L5 L4 L1") == "LR"
+  expect leans_by(:loud, "L1 R4 L1 R3 L1") == "LR"
+}
+
+test "a counting floor leans to the side that fewer of all five named" {
+  expect leans_by(:counting, "L1 R1 L1 R1 L1") == "RR"
+  expect leans_by(:counting, "L1 R1 L1 R1 R1") == "LL"
+}
+
+test "a contrary floor leans against the word of the floor below, whoever spoke first" {
+  earlier = "LLLLL ".repeat(each(0..5))
+  expect leans_by(:contrary, "L1 L1 R1 L1 L1", earlier) == "RL"
+  expect leans_by(:contrary, "R1 L1 L1 L1 L1", earlier) == "LR"
+}
+
+test "a nervous floor keeps its word at first, and then leans away from the last crowd" {
+  expect leans_by(:nervous, "L1 R5 L1 L5 R1") == "RL"
+  expect leans_by(:nervous, "L1 R5 L1 L5 R1", each("LRLRL", "LLLLL", "RRRRR LLLLR")) == "RR"
+  expect leans_by(:nervous, "L1 R5 L1 L5 R1", each("RLRLR", "RRRRR")) == "LL"
+}
+
+test "a wary floor avoids you, and expects a lie only just after one" {
+  expect leans_by(:wary, "R1 R1 L1 R1 R1", each("", "RRLRR", "LLRLL LLRLL LLLLL")) == "RR"
+  expect leans_by(:wary, "R1 R1 L1 R1 R1", each("LLRLL", "LLLLL LLLLL LLRLL")) == "LL"
+}
+
+test "a clinging floor follows you, and expects a lie only after more lies than truths" {
+  expect leans_by(:clinging, "R1 R1 L1 R1 R1", each("", "RRLRR", "LLLLL LLRLL")) == "LL"
+  expect leans_by(:clinging, "R1 R1 L1 R1 R1", each("LLRLL", "LLRLL LLRLL LLLLL")) == "RR"
 }
 
 // Returns every announcement that a floor makes in many tries, written as "L1 R4".
@@ -64,7 +115,7 @@ test "the fourth floor names the quieter side, and either one at a tie" {
 
   // What was said about the jolt before doesn't count.
   var meeting = after("L1 L1 L1 L1 L1")
-  _ = meeting.shake(leans(meeting, :left))
+  _ = meeting.shake(leans(meeting, original, :left))
   meeting.hear_all("L1 R1")
   expect repertoire(meeting, :fourth) == "L1 L2 L3 L4 R1 R2 R3 R4"
 }
@@ -93,14 +144,14 @@ fn play(player: Player, seed: Int) -> Int {
     lean: Side = match player {
       :guesser => Side.all[rng.below(2)]
       :stubborn(_, always) => always
-      :attentive => if floors.count_leaning(leans(meeting, :left), :left) <= 2 {
+      :attentive => if floors.count_leaning(leans(meeting, original, :left), :left) <= 2 {
         :left
       } else {
         :right
       }
     }
 
-    _ = meeting.shake(leans(meeting, lean))
+    _ = meeting.shake(leans(meeting, original, lean))
   }
 
   meeting.tiles[2]

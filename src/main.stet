@@ -10,6 +10,7 @@ import ./floors { Announcement, Side }
 import ./habits
 import ./meeting { Meeting, Speech }
 import ./minutes
+import ./rebuilt
 import ./remarks { Remarks }
 import ./report
 
@@ -36,7 +37,7 @@ claim before Meeting.hear(state, said) {
 claim before Meeting.shake(state, leans) {
   last io.Reader.read_line returned some(line)
     and commands.parse(line) is :lean(yours)
-    and leans == habits.leans(state, yours)
+    and leans == habits.leans(state, rebuilt.original, yours)
 }
 
 // The reports are written from the jolt that has just happened, and the meeting as it stands.
@@ -123,7 +124,7 @@ fn play(edit meeting: Meeting, seed: Int) {
     }
 
     yours = ask_lean(edit input, meeting) else return
-    jolt = meeting.shake(habits.leans(meeting, yours))
+    jolt = meeting.shake(habits.leans(meeting, rebuilt.original, yours))
     Console.print("\n{report.aftermath(jolt, meeting.tiles, remarks.on_jolt(jolt))}")
   }
 }

@@ -2,6 +2,7 @@ import random
 import ./commands
 import ./examples { announcement_of, leans_of }
 import ./floors { Bid }
+import ./rebuilt
 
 test "the minutes show each jolt, and the debate so far" {
   var meeting = Meeting.new()
@@ -70,7 +71,7 @@ fn floors_with(habit: Habit) -> List<Floor> {
         meeting.hear(habits.announcement(meeting, floor, edit rng) else announcement_of("L4"))
       }
 
-      leans = habits.leans(meeting, :left)
+      leans = habits.leans(meeting, rebuilt.original, :left)
       suspects.retain(floor => leans[Int(floor)] == habit.lean(floor, meeting))
       _ = meeting.shake(leans)
     }
