@@ -3,6 +3,7 @@
 import ./floors { Side }
 import ./minutes { hints }
 import ./model { Model, Move, Parts, crowded_side, inches, pot, winners }
+import ./rebuilt { Pair }
 
 const titles = ["Ground floor", "Second floor", "You", "Fourth floor", "Top floor"]
 const headings = ["Ground", "Second", "You", "Fourth", "Top"]
@@ -24,7 +25,8 @@ fn signed(gain: Int) -> Text {
 }
 
 fn audit_debate(edit game: Model, printed: Str, move: Move) {
-  lines = printed.replace(hints, "").lines()  // A hint begins with a floor's title too.
+  // A hint begins with a floor's title too.
+  lines = printed.replace(hints(is_rebuilt: game.pair is not none), "").lines()
   speeches = lines.filter(line => titles.any(title => line.starts_with("  {title} ")))
   expect speeches.size == 5
 
@@ -195,15 +197,15 @@ pub fn input_for(moves: [Move]) -> Text {
   moves.map(move => "{move.said} {move.bid}\nminutes\n{move.lean}\n").join("")
 }
 
-// `moves` has the player's move in each jolt that was finished.
-pub fn audit_game(output: Str, moves: [Move]) {
+// `moves` has the player's move in each jolt that was finished. A rebuilt meeting has a `pair`.
+pub fn audit_game(output: Str, moves: [Move], pair: Pair? = none) {
   (played, some(ending)) = output.cut_text("--- Afterward") else panic("the game has no ending")
   jolts = played.split_text("--- Jolt ")
   expect output.count("Sway: ") == moves.size
   expect not output.lower_ascii().contains("nail")
   expect output.lines().all(line => line.size <= 80)
 
-  var game = Model {}
+  var game = Model { pair }
   for index, move in moves {
     expect jolts[index + 1].starts_with("{index + 1} of 12 ")
     audit_jolt(edit game, jolts[index + 1], move)

@@ -10,16 +10,17 @@ import ./floors { Announcement, Side }
 import ./habits
 import ./meeting { Meeting, Speech }
 import ./minutes
-import ./rebuilt
+import ./rebuilt { Pair }
 import ./remarks { Remarks }
 import ./report
 
 // Play one storey of a pagoda, and bluff the other four about which way you'll lean.
 data Options {
-  seed: Int?,  // hold the meeting with this number again
+  seed: Int?,     // hold the meeting with this number again
+  habits: Pair?,  // rebuild the second and fourth floors with these habits, as in wary,nervous
 }
 
-Options is cli.Cli { seed as "--seed N" }
+Options is cli.Cli { seed as "--seed N", habits as "--habits A,B" }
 
 // Your turn records the line that you've just typed. Any other floor's records its own choice.
 claim before Meeting.hear(state, said) {
@@ -37,7 +38,10 @@ claim before Meeting.hear(state, said) {
 claim before Meeting.shake(state, leans) {
   last io.Reader.read_line returned some(line)
     and commands.parse(line) is :lean(yours)
-    and leans == habits.leans(state, rebuilt.original, yours)
+    and last habits.leans(seen, _, given) returned chosen
+    and identical(seen, state)
+    and given == yours
+    and leans == chosen
 }
 
 // The reports are written from the jolt that has just happened, and the meeting as it stands.
@@ -77,8 +81,8 @@ fn ask(edit input: io.Reader, meeting: Meeting, question: Str) -> Command? {
     match commands.parse(try input.read_line()) {
       :quit => return none
       :minutes => Console.print(minutes.write_up(meeting))
-      :hint => Console.print(minutes.hints)
-      :help => Console.print(report.rules())
+      :hint => Console.print(minutes.hints(meeting.is_rebuilt))
+      :help => Console.print(report.rules(meeting.is_rebuilt))
       :unmentionable => Console.print("There is a long silence. The pillar writes nothing down.")
       other => return other
     }
@@ -109,7 +113,7 @@ fn ask_lean(edit input: io.Reader, meeting: Meeting) -> Side? {
 }
 
 // Returns when the last jolt is over, or the player leaves.
-fn play(edit meeting: Meeting, seed: Int) {
+fn play(edit meeting: Meeting, pair: Pair, seed: Int) {
   var input = io.stdin(), rng = random.stream(seed, 0)
   var remarks = Remarks.new(random.stream(seed, 1))  // Editing a joke mustn't change a seed's game.
   while not meeting.is_over() {
@@ -124,21 +128,22 @@ fn play(edit meeting: Meeting, seed: Int) {
     }
 
     yours = ask_lean(edit input, meeting) else return
-    jolt = meeting.shake(habits.leans(meeting, rebuilt.original, yours))
+    jolt = meeting.shake(habits.leans(meeting, pair, yours))
     Console.print("\n{report.aftermath(jolt, meeting.tiles, remarks.on_jolt(jolt))}")
   }
 }
 
 fn main() -> u8 {
   // A meeting that opens gets its ending, however it stops, and the ending is printed.
-  claim after report.opening(_) returned _ { ending.closing returned _ }
+  claim after report.opening(_, _) returned _ { ending.closing returned _ }
   claim after ending.closing(_) returned text { Console.print(text) called }
 
   options = cli.read<Options>("five-floors") catch e { return cli.report(e) }
   seed = options.seed else (1 + Random.below(999_999))
-  var meeting = Meeting.new(), exit_code: u8 = 0
-  Console.print(report.opening(seed))
-  play(edit meeting, seed) catch e { exit_code = io.report(2, "five-floors: {e}") }
+  pair = options.habits else rebuilt.original
+  var meeting = Meeting.new(is_rebuilt: options.habits is not none), exit_code: u8 = 0
+  Console.print(report.opening(seed, meeting.is_rebuilt))
+  play(edit meeting, pair, seed) catch e { exit_code = io.report(2, "five-floors: {e}") }
   Console.print("")
   Console.print(ending.closing(meeting))
   exit_code

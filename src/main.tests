@@ -6,8 +6,8 @@ import ./model { Move }
 
 fn with_game(scene: fn()) { scenarios.run(main, autostart: false, scene) }
 
-fn transcript(input: Str, seed: Int = 7) -> Text {
-  result = run_command("--seed={seed}", input: input)
+fn transcript(input: Str, seed: Int = 7, options: Str = "") -> Text {
+  result = run_command("--seed={seed} {options}", input: input)
   expect result.exit_code == 0 and result.stderr == ""
   result.stdout
 }
@@ -180,14 +180,14 @@ test "leaving while ahead wins nothing" with scenarios {
 test "the minutes and the hints can be read at either question" with scenarios {
   with_game(() => {
     output = transcript("minutes\nhint\nl2\nm\nhint\nr\n")
-    expect output.count("MINUTES") == 2 and output.count(minutes.hints) == 2
+    expect output.count("MINUTES") == 2 and output.count(minutes.hints(is_rebuilt: false)) == 2
     expect output.cut_text("Sway: ").1 == transcript("l2\nr\n").cut_text("Sway: ").1
   })
 }
 
 test "help repeats the opening's rules, at either question" with scenarios {
   with_game(() => {
-    expect transcript("help\nl2\nhelp\n").count(report.rules()) == 3
+    expect transcript("help\nl2\nhelp\n").count(report.rules(is_rebuilt: false)) == 3
   })
 }
 
@@ -259,4 +259,52 @@ test "any game that's left early agrees with the model" (
   if departure.says_so { input.add("quit\n{input_for([dropped])}") }
 
   with_game(() => audit_game(transcript(input, seed), played))
+}
+
+test "a rebuilt meeting has its own rules and hints, at either question" with scenarios {
+  with_game(() => {
+    output = transcript("hint\nhelp\nl2\nhint\nhelp\nquit\n", 3, "--habits loud,counting")
+    expect output.count(report.rules(is_rebuilt: true)) == 3
+    expect output.count(minutes.hints(is_rebuilt: true)) == 2
+  })
+}
+
+test "--habits takes nothing but two different habits" with scenarios {
+  value = each(
+    "wary,wary",
+    "wary,shy",
+    "shy,wary",
+    "wary",
+    "wary,",
+    ",wary",
+    "",
+    "wary,loud,nervous",
+    "wary,loud,",
+    "Wary,loud",
+    "wary;loud",
+    "-wary,loud",
+  )
+  with_game(() => {
+    result = run_command("--seed 6 --habits={value}")
+    expect result.exit_code == 2 and result.stdout == "" and result.stderr.contains("--habits")
+  })
+}
+
+fn jolts_in(output: Str) -> Text {
+  rest = output.cut_text("--- Jolt 1 ").1 else panic("no jolts in {output}")
+  rest.cut_text("--- Afterward").0
+}
+
+test "the old two habits play the ordinary jolts" (seed: Int, moves: [Move; 12]) with scenarios {
+  with_game(() => {
+    expect jolts_in(transcript(input_for(moves), seed, "--habits loud,counting"))
+      == jolts_in(transcript(input_for(moves), seed))
+  })
+}
+
+fn habits_option(pair: Pair) -> Text { "--habits {pair.second},{pair.fourth}" }
+
+test "any whole rebuilt game agrees with the model" (seed: Int, pair: Pair, moves: [Move; 12])
+    with scenarios {
+  with_game(() => audit_game(transcript(input_for(moves), seed, habits_option(pair)), moves, pair))
 }

@@ -8,6 +8,7 @@ pub const starting_tiles = 100
 pub data Speech { floor: Floor, said: Announcement }
 
 pub type Meeting {
+  pub readonly is_rebuilt: Bool,
   pub readonly tiles: [Int; 5] = [starting_tiles; 5],
   pub readonly speeches: List<Speech> = [],  // Every announcement so far, in order.
   pub readonly jolts: List<Jolt> = [],
@@ -29,10 +30,10 @@ pub type Meeting {
     @jolts[at / 5].said[Int(@speeches[at].floor)] == @speeches[at].said
   }
 
-pub fn Meeting.new() -> Meeting {
+pub fn Meeting.new(is_rebuilt: Bool = false) -> Meeting {
   claim result.speeches.is_empty() and result.tiles == [100; 5]
 
-  Meeting {}
+  Meeting { is_rebuilt }
 }
 
 // The first word moves up a floor with each jolt. Jolts count from 0 here.

@@ -12,15 +12,29 @@ const key = """
   """
 
 // These point at each habit without giving it away.
-pub const hints = """
-  In the margin of the minutes, in very small writing:
-    Ground floor  Honest as a rule. Takes things hard, but not for long.
-    Second floor  Compare its volume with its accuracy.
-    Fourth floor  Believes all it hears, even from itself. Counts. Hates crowds.
-    Top floor     Has no ideas. Listens to the very end for someone who has.
-    All four      If they split two and two, the third floor is the crowd
-                  whichever way it leans. It might try talking them out of that.
+pub fn hints(is_rebuilt: Bool) -> Text {
+  (second, fourth) = if is_rebuilt {
+    (
+      "New timber. Try each habit in the rules against the minutes.",
+      "The same. If two habits both fit, try changing your own.",
+    )
+  } else {
+    (
+      "Compare its volume with its accuracy.",
+      "Believes all it hears, even from itself. Counts. Hates crowds.",
+    )
+  }
+
   """
+    In the margin of the minutes, in very small writing:
+      Ground floor  Honest as a rule. Takes things hard, but not for long.
+      Second floor  {second}
+      Fourth floor  {fourth}
+      Top floor     Has no ideas. Listens to the very end for someone who has.
+      All four      If they split two and two, the third floor is the crowd
+                    whichever way it leans. It might try talking them out of that.
+    """
+}
 
 fn letter(side: Side) -> Str {
   if side is :left { "L" } else { "R" }

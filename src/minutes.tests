@@ -82,7 +82,16 @@ fn floors_with(habit: Habit) -> List<Floor> {
 
 test "each hint names the one floor that's seen to have its habit" {
   habit = each(Habit.all)
-  named = hints.lines().filter_map(line => copy (try line.strip_suffix(habit.hint)).trim())
+  named = hints(is_rebuilt: false)
+    .lines()
+    .filter_map(line => copy (try line.strip_suffix(habit.hint)).trim())
   expect named.size == 1
   expect named == floors_with(habit).map(floor => copy floor.title)
+}
+
+test "a rebuilt meeting has new hints for its two floors, and no others" {
+  var expected = hints(is_rebuilt: false).lines().map(line => copy line)
+  expected[2] = "  Second floor  New timber. Try each habit in the rules against the minutes."
+  expected[3] = "  Fourth floor  The same. If two habits both fit, try changing your own."
+  expect hints(is_rebuilt: true) == expected.join("\n")
 }

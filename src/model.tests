@@ -1,6 +1,7 @@
-// The rules of SPEC.md and NOTES.md, written plainly for the audit. This takes two types from the
+// The rules of SPEC.md and NOTES.md, written plainly for the audit. This takes a few types from the
 // game, and none of its logic. Floors count from 0 at the ground, so the player is 2.
 import ./floors { Bid, Side }
+import ./rebuilt { Habit, Pair }
 
 pub data Move { said: Side, bid: Bid, lean: Side }
 
@@ -9,7 +10,12 @@ pub data Part { said: Side = :left, bid: Int = 0, leaned: Side = :left, gain: In
 
 pub type Parts = [Part; 5]
 
-pub data Model { jolts: List<Parts> = [], coming: Parts = [Part {}; 5], confident: Side? = none }
+pub data Model {
+  pair: Pair?,  // This is none in an ordinary meeting.
+  jolts: List<Parts> = [],
+  coming: Parts = [Part {}; 5],
+  confident: Side? = none,
+}
 
 fn other_side(side: Side) -> Side {
   if side is :left { :right } else { :left }
@@ -67,13 +73,35 @@ pub fn Model.hear(edit self, floor: Int, said: Side, bid: Int) {
   if bid >= 4 { @confident = said }
 }
 
+fn Model.lean(self, floor: Int, habit: Habit) -> Side {
+  own = @coming[floor]
+  yours = @coming[2].said
+  lies = @jolts.map(parts => parts[2].said != parts[2].leaned)
+  match habit {
+    :loud => if own.bid >= 4 { other_side(own.said) } else { own.said }
+    :counting => if @coming.count(part => part.said is :left) > 2 { :right } else { :left }
+    :contrary => other_side(@coming[floor - 1].said)
+    :nervous => if @jolts.last() is some(before) {
+      other_side(crowded_side(before))
+    } else {
+      own.said
+    }
+    :wary => if lies.last() == true { yours } else { other_side(yours) }
+    :clinging => if lies.count(lie => lie) > lies.count(lie => not lie) {
+      other_side(yours)
+    } else {
+      yours
+    }
+  }
+}
+
 pub fn Model.shake(edit self, yours: Side) -> Parts {
   var parts = @coming
   is_sore = @jolts.last() is some(before) and before[0].gain < 0
   parts[0].leaned = if is_sore { other_side(parts[0].said) } else { parts[0].said }
-  parts[1].leaned = if parts[1].bid >= 4 { other_side(parts[1].said) } else { parts[1].said }
+  parts[1].leaned = @lean(1, @pair?.second else :loud)
   parts[2].leaned = yours
-  parts[3].leaned = if parts.count(part => part.said is :left) > 2 { :right } else { :left }
+  parts[3].leaned = @lean(3, @pair?.fourth else :counting)
   parts[4].leaned = @confident else parts[4].said
   settle(edit parts)
   @jolts.push(parts)

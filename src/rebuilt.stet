@@ -1,7 +1,14 @@
 // The habits that the second and fourth floors can be given, and which of them each one has.
 import ./floors { Floor }
 
-pub type Habit = loud | counting | contrary | nervous | wary | clinging
+pub table Habit | summary: Str {
+  loud          | "Lies exactly when it sounds confident."
+  counting      | "Leans to the side that fewer of all five named."
+  contrary      | "Leans against the word of the floor just below it."
+  nervous       | "Leans away from the last jolt's crowd. At first, keeps its word."
+  wary          | "Avoids you. Expects a lie only if you lied in the last jolt."
+  clinging      | "Follows you. Expects a lie only if you lied in most jolts so far."
+}
 
 // The floors that can be rebuilt.
 pub table Suspect | floor: Floor | below: Floor {
@@ -19,5 +26,22 @@ pub fn Pair.habit_of(self, suspect: Suspect) -> Habit {
   match suspect {
     :second => @second
     :fourth => @fourth
+  }
+}
+
+pub Pair is Shown {
+  fn text(self) -> Text { "{@second},{@fourth}" }
+}
+
+// Reads the value of --habits, such as "wary,nervous".
+pub Pair is FromText {
+  misfit = "must be two different habits out of loud, counting, contrary, nervous, wary and clinging, as in wary,nervous"
+
+  fn read(text: Str) -> Pair? {
+    (lower, upper) = text.cut(',')
+    second = try Habit.from_name(lower)
+    fourth = try Habit.from_name(try upper)
+    if second == fourth { return none }
+    Pair { second, fourth }
   }
 }

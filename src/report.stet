@@ -4,6 +4,7 @@ import ./floors { Floor }
 import ./habits
 import ./meeting { Meeting, Speech, jolt_count, starting_tiles }
 import ./picture
+import ./rebuilt { Habit }
 import ./remarks
 import ./stakes { Jolt }
 import ./sway
@@ -21,7 +22,7 @@ pub fn mention(floor: Floor) -> Text {
   if floor is :third { "you" } else { "the {floor} floor" }
 }
 
-pub fn opening(seed: Int) -> Text {
+pub fn opening(seed: Int, is_rebuilt: Bool) -> Text {
   """
     FIVE FLOORS IN DISAGREEMENT
     Extraordinary meeting no. {seed}
@@ -31,11 +32,24 @@ pub fn opening(seed: Int) -> Text {
     An earthquake has been noted, and the five storeys convene to discuss it.
     You are the third. The central pillar takes the minutes.
 
-    {rules()}
+    {rules(is_rebuilt)}
     """
 }
 
-pub fn rules() -> Text {
+fn rules_on_habits(is_rebuilt: Bool) -> Text {
+  if not is_rebuilt {
+    return "Each of your colleagues has a habit, and has had it for some centuries."
+  }
+
+  """
+    The ground and top floors have had their habits for some centuries. The second
+    and fourth have been rebuilt. They talk as they always did, but each leans by
+    a different one of these:
+    {Habit.all.map(habit => "  {habit.name.pad_end(10)}{habit.summary}").join("\n")}
+    """
+}
+
+pub fn rules(is_rebuilt: Bool) -> Text {
   """
     There are {jolt_count} jolts. Everyone starts with {starting_tiles} roof tiles; finish with the most.
       1. In turn, each floor announces a side and bids 1 to 5 tiles, as in
@@ -44,7 +58,7 @@ pub fn rules() -> Text {
       3. The crowded side loses its bids to those who swung against it, who share
          them in proportion to their own bids.
       4. A winner who told the truth takes one more tile from every loser.
-    Each of your colleagues has a habit, and has had it for some centuries.
+    {rules_on_habits(is_rebuilt)}
     Study the minutes. At any time: minutes (or m), hint, help, quit.
     """
 }

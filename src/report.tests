@@ -20,13 +20,14 @@ test "a caption has the word, the lean, the gain and the tiles" {
 }
 
 test "the rules give the game's own figures" {
-  expect rules().starts_with("There are 12 jolts. Everyone starts with 100 roof tiles;")
-  expect rules().contains("bids 1 to {floors.max_bid} tiles")
-  expect rules().contains("A bid of {habits.confident_bid} or {floors.max_bid} SOUNDS CONFIDENT")
+  printed = rules(is_rebuilt: each(false, true))
+  expect printed.starts_with("There are 12 jolts. Everyone starts with 100 roof tiles;")
+  expect printed.contains("bids 1 to {floors.max_bid} tiles")
+  expect printed.contains("A bid of {habits.confident_bid} or {floors.max_bid} SOUNDS CONFIDENT")
 }
 
 // Returns the printed rules as one line.
-fn unwrapped_rules() -> Text { rules().words().list().join(" ") }
+fn unwrapped_rules() -> Text { rules(is_rebuilt: false).words().list().join(" ") }
 
 test "the rules say who pays whom" {
   // The crowd has bid 9 in all, and the winners, who both lied, 1 and 2.
@@ -46,6 +47,23 @@ test "the rules give the extra that honesty really takes from every loser" {
   expect honest.gain(:third) - lying.gain(:third) == 4 * extra
   expect unwrapped_rules()
     .contains("4. A winner who told the truth takes {words} from every loser.")
+}
+
+test "the rules of a rebuilt meeting list the six habits" {
+  usual = "Each of your colleagues has a habit, and has had it for some centuries."
+  instead = """
+    The ground and top floors have had their habits for some centuries. The second
+    and fourth have been rebuilt. They talk as they always did, but each leans by
+    a different one of these:
+      loud      Lies exactly when it sounds confident.
+      counting  Leans to the side that fewer of all five named.
+      contrary  Leans against the word of the floor just below it.
+      nervous   Leans away from the last jolt's crowd. At first, keeps its word.
+      wary      Avoids you. Expects a lie only if you lied in the last jolt.
+      clinging  Follows you. Expects a lie only if you lied in most jolts so far.
+    """
+  expect rules(is_rebuilt: false).contains(usual)
+  expect rules(is_rebuilt: true) == rules(is_rebuilt: false).replace(usual, instead)
 }
 
 test "a tie shares a place" {
