@@ -17,7 +17,8 @@ import ./report
 // Play one storey of a pagoda, and bluff the other four about which way you'll lean.
 data Options {
   seed: Int?,     // hold the meeting with this number again
-  habits: Pair?,  // rebuild the second and fourth floors with these habits, as in wary,nervous
+  rebuilt: Bool,  // give the second and fourth floors secret new habits
+  habits: Pair?,  // the same, but name their habits, as in wary,nervous
 }
 
 Options is cli.Cli { seed as "--seed N", habits as "--habits A,B" }
@@ -140,8 +141,9 @@ fn main() -> u8 {
 
   options = cli.read<Options>("five-floors") catch e { return cli.report(e) }
   seed = options.seed else (1 + Random.below(999_999))
-  pair = options.habits else rebuilt.original
-  var meeting = Meeting.new(is_rebuilt: options.habits is not none), exit_code: u8 = 0
+  pair = options.habits else if options.rebuilt { rebuilt.draw(seed) } else { rebuilt.original }
+  var meeting = Meeting.new(is_rebuilt: options.rebuilt or options.habits is not none)
+  var exit_code: u8 = 0
   Console.print(report.opening(seed, meeting.is_rebuilt))
   play(edit meeting, pair, seed) catch e { exit_code = io.report(2, "five-floors: {e}") }
   Console.print("")

@@ -285,7 +285,7 @@ test "--habits takes nothing but two different habits" with scenarios {
     "-wary,loud",
   )
   with_game(() => {
-    result = run_command("--seed 6 --habits={value}")
+    result = run_command("{each("--seed 6", "--rebuilt")} --habits={value}")
     expect result.exit_code == 2 and result.stdout == "" and result.stderr.contains("--habits")
   })
 }
@@ -303,6 +303,26 @@ test "the old two habits play the ordinary jolts" (seed: Int, moves: [Move; 12])
 }
 
 fn habits_option(pair: Pair) -> Text { "--habits {pair.second},{pair.fourth}" }
+
+test "--rebuilt plays the pair that the number picks, unless --habits names one" (
+  seed: Int,
+  pair: Pair,
+  moves: [Move; 12],
+) with scenarios {
+  input = input_for(moves)
+  with_game(() => {
+    expect transcript(input, seed, "--rebuilt")
+      == transcript(input, seed, habits_option(rebuilt.draw(seed)))
+    expect transcript(input, seed, "--rebuilt {habits_option(pair)}")
+      == transcript(input, seed, habits_option(pair))
+  })
+}
+
+test "--help tells of both ways to hold a rebuilt meeting" with scenarios {
+  with_game(() => {
+    expect run_command("--help").stdout.contains(each("--rebuilt", "--habits A,B"))
+  })
+}
 
 test "any whole rebuilt game agrees with the model" (seed: Int, pair: Pair, moves: [Move; 12])
     with scenarios {

@@ -1,4 +1,5 @@
 // The habits that the second and fourth floors can be given, and which of them each one has.
+import random
 import ./floors { Floor }
 
 pub table Habit | summary: Str {
@@ -21,6 +22,15 @@ pub data Pair { second: Habit, fourth: Habit } where second != fourth
 
 // The two floors lean by these in an ordinary meeting.
 pub const original = Pair { second: :loud, fourth: :counting }
+
+// Returns the pair that a meeting's number picks. It has a stream of its own, so that what the
+// floors say is no clue to it.
+pub fn draw(seed: Int) -> Pair {
+  var rng = random.stream(seed, 2)
+  second = rng.below(6)
+  fourth = (second + 1 + rng.below(5)) % 6  // This is any of the other five.
+  Pair { second: Habit.all[second], fourth: Habit.all[fourth] }
+}
 
 pub fn Pair.habit_of(self, suspect: Suspect) -> Habit {
   match suspect {
