@@ -3,7 +3,7 @@
 import ./floors { Side }
 import ./minutes { hints }
 import ./model { Model, Move, Parts, crowded_side, inches, pot, winners }
-import ./rebuilt { Pair }
+import ./rebuilt { Habit, Pair }
 
 const titles = ["Ground floor", "Second floor", "You", "Fourth floor", "Top floor"]
 const headings = ["Ground", "Second", "You", "Fourth", "Top"]
@@ -135,12 +135,14 @@ fn audit_jolt(edit game: Model, printed: Str, move: Move) {
   expect squeezed(between(printed, "Sway: ", "Minuted: ")) == "{sway}. {expected_payout(parts)}"
 }
 
-fn expected_verdict(tiles: [Int]) -> Text {
+fn expected_verdict(tiles: [Int], is_rebuilt: Bool) -> Text {
   leaders = [0, 1, 2, 3, 4].filter(floor => tiles[floor] == tiles.max())
   if leaders.size == 5 { return "Everyone has what they came with" }
   if leaders == [2] { return "You win." }
   if leaders.has(2) { return "You tie for first place" }
-  "The meeting goes to {leaders.map(floor => mentions[floor]).join(" and ")}."
+
+  names = leaders.map(floor => mentions[floor]).join(" and ")
+  "The meeting goes to {names}. There will be other earthquakes{if is_rebuilt { "." } else { "," }}"
 }
 
 fn expected_count(tiles: [Int]) -> Text {
@@ -178,9 +180,20 @@ fn audit_ending(game: Model, printed: Str) {
       "{lies.with_noun("lie", "lies")}, {yours} by the third floor"
     }
 
+  if game.pair is some(pair) and game.jolts.size == 12 {
+    expect printed.contains(
+      ".\n\nThe carpenter owns up: the second floor was {pair.second}, and the fourth {pair.fourth}.\n\nFinal count"
+    )
+  } else {
+    expect not prose.contains("carpenter")
+      and not Habit.all.any(habit => prose.contains(habit.name))
+  }
+
   tiles = List.filled_by(5, floor => game.tiles(floor))
   if game.jolts.size == 12 {
-    expect prose.contains("{expected_count(tiles)} {expected_verdict(tiles)}")
+    expect prose.contains(
+      "{expected_count(tiles)} {expected_verdict(tiles, game.pair is not none)}"
+    )
     expect not prose.contains("Nobody wins")
   } else {
     adjourned = "The meeting stands adjourned after {game.jolts.size} of 12 jolts. Nobody wins."

@@ -2,6 +2,7 @@
 import ./floors { Floor }
 import ./meeting { Meeting, jolt_count }
 import ./picture
+import ./rebuilt { Pair }
 import ./report { mention, paragraph, place }
 import ./stakes { Jolt }
 import ./sway
@@ -40,6 +41,10 @@ fn footnote(jolts: [Jolt]) -> Text {
   "The minutes record {lies.with_noun("lie", "lies")}, {yours} by the third floor. The engineer is not shown the minutes."
 }
 
+fn confession(pair: Pair) -> Text {
+  "The carpenter owns up: the second floor was {pair.habit_of(:second)}, and the fourth {pair.habit_of(:fourth)}."
+}
+
 fn leaders_of(tiles: [Int; 5]) -> List<Floor> {
   claim every floor: Floor {
     result.has(floor) == tiles.all(held => held <= tiles[Int(floor)])
@@ -48,7 +53,7 @@ fn leaders_of(tiles: [Int; 5]) -> List<Floor> {
   Floor.all.filter(floor => place(tiles, floor) == 1)
 }
 
-fn verdict(tiles: [Int; 5]) -> Text {
+fn verdict(tiles: [Int; 5], is_rebuilt: Bool) -> Text {
   // You're told that you win just when you have more tiles than every other floor.
   claim result.starts_with("You win.") == [0, 1, 3, 4].all(other => tiles[other] < tiles[2])
 
@@ -66,13 +71,17 @@ fn verdict(tiles: [Int; 5]) -> Text {
   }
 
   names = leaders.map(floor => mention(floor)).join(" and ")
-  "The meeting goes to {names}. There will be other earthquakes, and nobody's habits will have changed."
+  outlook = if is_rebuilt { "" } else { ", and nobody's habits will have changed" }
+  "The meeting goes to {names}. There will be other earthquakes{outlook}."
 }
 
-pub fn closing(meeting: Meeting) -> Text {
+pub fn closing(meeting: Meeting, pair: Pair) -> Text {
   // Nobody is judged to win or tie but on the tiles that twelve jolts have left.
-  claim before verdict(tiles) { meeting.jolts.size == 12 and tiles == meeting.tiles }
+  claim before verdict(tiles, _) { meeting.jolts.size == 12 and tiles == meeting.tiles }
   claim if meeting.jolts.size == 12 { verdict called }
+
+  // The carpenter speaks after twelve jolts of a rebuilt meeting, and at no other time.
+  claim (confession called) == (meeting.is_rebuilt and meeting.jolts.size == 12)
 
   // A shorter meeting ends with this line, whoever leads.
   claim if meeting.jolts.size < 12 {
@@ -82,8 +91,11 @@ pub fn closing(meeting: Meeting) -> Text {
   }
 
   praise = "I have never seen such a spirit of cooperation."
+  var notes = paragraph(footnote(meeting.jolts))
+  if meeting.is_rebuilt and meeting.is_over() { notes.add("\n\n{confession(pair)}") }
+
   last_word = if meeting.is_over() {
-    paragraph(verdict(meeting.tiles))
+    paragraph(verdict(meeting.tiles, meeting.is_rebuilt))
   } else {
     "The meeting stands adjourned after {meeting.jolts.size} of {jolt_count} jolts. Nobody wins."
   }
@@ -97,10 +109,17 @@ pub fn closing(meeting: Meeting) -> Text {
     A visiting engineer walks round it twice, and is visibly moved.
     {paragraph("\"{measurements(meeting.jolts)} {praise}\"")}
 
-    {paragraph(footnote(meeting.jolts))}
+    {notes}
 
     {report.standings(meeting.tiles)}
 
     {last_word}
     """
+}
+
+// The player can try an adjourned meeting again, so its ending is the same whatever the habits are.
+pub proof fn an_adjourned_meeting_keeps_its_secret(meeting: Meeting, a: Pair, b: Pair) {
+  require meeting.jolts.size < 12
+
+  claim closing(meeting, a) == closing(meeting, b)
 }

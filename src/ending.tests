@@ -15,9 +15,18 @@ test "the engineer sees no canceling where there was none" {
 }
 
 test "the verdict goes to whoever has the most tiles" {
-  expect verdict([99, 99, 104, 99, 99]).starts_with("You win.")
-  expect verdict([103, 98, 103, 98, 98]).starts_with("You tie")
-  expect verdict([103, 98, 98, 98, 103])
+  is_rebuilt = each(false, true)
+  expect verdict([99, 99, 104, 99, 99], is_rebuilt).starts_with("You win.")
+  expect verdict([103, 98, 103, 98, 98], is_rebuilt).starts_with("You tie")
+  expect verdict([103, 98, 98, 98, 103], is_rebuilt)
     .starts_with("The meeting goes to the ground floor and the top floor.")
-  expect verdict([100; 5]).starts_with("Everyone has what they came with")
+  expect verdict([100; 5], is_rebuilt).starts_with("Everyone has what they came with")
+}
+
+test "only an ordinary meeting promises the same habits next time" {
+  tiles = [90, 100, 100, 110, 100]
+  expect verdict(tiles, is_rebuilt: true)
+    == "The meeting goes to the fourth floor. There will be other earthquakes."
+  expect verdict(tiles, is_rebuilt: false)
+    == "The meeting goes to the fourth floor. There will be other earthquakes, and nobody's habits will have changed."
 }

@@ -50,7 +50,7 @@ claim before report.aftermath(jolt, tiles, _) {
   last Meeting.shake(state, _) returned shaken and jolt == shaken and tiles == state.tiles
 }
 
-claim before ending.closing(ended) {
+claim before ending.closing(ended, _) {
   if Meeting.shake called {
     last Meeting.shake(state, _) returned _ and ended.jolts == state.jolts
   } else {
@@ -59,7 +59,7 @@ claim before ending.closing(ended) {
 }
 
 // The meeting stops short of its twelve jolts only if you quit, or your input ends or fails.
-claim before ending.closing(ended) {
+claim before ending.closing(ended, _) {
   ended.jolts.size == 12
     or (last io.Reader.read_line returned some(line) and commands.parse(line) is :quit)
     or last io.Reader.read_line returned none
@@ -137,7 +137,7 @@ fn play(edit meeting: Meeting, pair: Pair, seed: Int) {
 fn main() -> u8 {
   // A meeting that opens gets its ending, however it stops, and the ending is printed.
   claim after report.opening(_, _) returned _ { ending.closing returned _ }
-  claim after ending.closing(_) returned text { Console.print(text) called }
+  claim after ending.closing(_, _) returned text { Console.print(text) called }
 
   options = cli.read<Options>("five-floors") catch e { return cli.report(e) }
   seed = options.seed else (1 + Random.below(999_999))
@@ -147,6 +147,6 @@ fn main() -> u8 {
   Console.print(report.opening(seed, meeting.is_rebuilt))
   play(edit meeting, pair, seed) catch e { exit_code = io.report(2, "five-floors: {e}") }
   Console.print("")
-  Console.print(ending.closing(meeting))
+  Console.print(ending.closing(meeting, pair))
   exit_code
 }

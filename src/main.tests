@@ -328,3 +328,18 @@ test "any whole rebuilt game agrees with the model" (seed: Int, pair: Pair, move
     with scenarios {
   with_game(() => audit_game(transcript(input_for(moves), seed, habits_option(pair)), moves, pair))
 }
+
+test "any rebuilt game that's left early agrees with the model" (
+  seed: Int,
+  pair: Pair,
+  moves: [Move; 12],
+  departure: Departure,
+) with scenarios {
+  played = moves[..departure.finished]
+  dropped = moves[departure.finished]
+  var input = "nails\nhint\n{input_for(played)}"
+  if departure.has_spoken { input.add("{dropped.said} {dropped.bid}\nminutes\n") }
+  if departure.says_so { input.add("quit\n{input_for([dropped])}") }
+
+  with_game(() => audit_game(transcript(input, seed, habits_option(pair)), played, pair))
+}
