@@ -39,6 +39,12 @@ pub fn Pair.habit_of(self, suspect: Suspect) -> Habit {
   }
 }
 
+pub data Accusation { suspect: Suspect, habit: Habit }
+
+pub fn Pair.upholds(self, accusation: Accusation) -> Bool {
+  @habit_of(accusation.suspect) == accusation.habit
+}
+
 pub Pair is Shown {
   fn text(self) -> Text { "{@second},{@fourth}" }
 }
