@@ -1,10 +1,13 @@
 // Makes sense of a line that the player typed.
 import ./floors { Announcement, Bid, Side }
+import ./rebuilt { Accusation, Habit, Suspect }
 
 pub type Command =
   | announce(Announcement)
   | lean(Side)
   | bad_bid  // The number after the side isn't from 1 to 5, or has stray words after it.
+  | accuse(Accusation)
+  | bad_accusation  // The first word is "accuse", but the rest isn't a floor and a habit.
   | minutes
   | hint
   | help
@@ -30,10 +33,24 @@ fn bare_number(bid: Str) -> Str {
   (quiet.strip_suffix("tiles") else quiet.trim_suffix("tile")).trim_end()
 }
 
+// Takes "accuse second wary" or "accuse fourth floor loud".
+fn accusation_in(text: Str) -> Accusation? {
+  (suspect, habit) = match text.words().list() {
+    ["accuse", floor, name] | ["accuse", floor, "floor", name] => (floor, name)
+    else => return none
+  }
+
+  Accusation { suspect: try Suspect.from_name(suspect), habit: try Habit.from_name(habit) }
+}
+
 // Takes "left 3", "L3", "LEFT, 5 tiles!" or "right", in any case and with any spacing.
 pub fn parse(line: [u8]) -> Command {
   text = line.utf8_lossy().trim().lower_ascii()
   if text.split_in(not_letters).any(word => word.starts_with("nail")) { return :unmentionable }
+
+  if text[..text.find_in(not_letters) else text.size] == "accuse" {
+    return :accuse(accusation_in(text) else return :bad_accusation)
+  }
 
   number_at = text.find_in(ascii_set("0123456789+-")) else return word_command(text)
   opening = text[..number_at].trim_end()

@@ -97,9 +97,44 @@ test "anything else is unknown" {
   expect parse([255, 0, '3']) == :unknown
 }
 
+test "an accusation may be in any case, with any spaces, and with or without \"floor\"" {
+  suspect = each(Suspect.all)
+  habit = each(Habit.all)
+  for line in ["accuse {suspect} {habit}", " Accuse  {suspect}\tfloor   {habit} "] {
+    expect parse(line) == :accuse(Accusation { suspect, habit })
+    expect parse(line.upper_ascii()) == :accuse(Accusation { suspect, habit })
+  }
+}
+
+test "any other line whose first word is \"accuse\" is a bad accusation" {
+  rest = each(
+    "",
+    " second",
+    " second floor",
+    " top loud",
+    " third loud",
+    " second shy",
+    " wary second",
+    " second loud twice",
+    " second floor floor loud",
+    " the second wary",
+    " secondwary",
+    " 2 wary",
+    " second wary!",
+    ": second wary",
+    " left 3",
+  )
+  expect parse("accuse{rest}") == :bad_accusation
+}
+
+test "a line with another first word is no accusation" {
+  expect parse(each("accused second wary", "accusesecond wary", "i accuse second wary")) == :unknown
+}
+
 test "one subject is out of order" {
   expect parse(each("nails", "What about a NAIL?", "left 3 nails", "LEFT, 3 NAILS!"))
     == :unmentionable
+  expect parse(each("accuse second nails", "accuse second wary nail")) == :unmentionable
 }
 
 test "no line is too strange to read" (line: List<u8>) { _ = parse(line) }

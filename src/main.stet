@@ -10,7 +10,7 @@ import ./floors { Announcement, Side }
 import ./habits
 import ./meeting { Meeting, Speech }
 import ./minutes
-import ./rebuilt { Pair }
+import ./rebuilt { Accusation, Pair }
 import ./remarks { Remarks }
 import ./report
 
@@ -75,8 +75,20 @@ claim before Remarks.on_speech(_, seen, speech) {
 
 claim before Remarks.on_jolt(_, jolt) { last Meeting.shake returned shaken and jolt == shaken }
 
+fn accuse(edit meeting: Meeting, pair: Pair, accusation: Accusation) {
+  require meeting.is_rebuilt and not meeting.is_over()
+
+  match meeting.rule_on(accusation, pair.upholds(accusation)) {
+    some(ruling) => Console.print(report.ruling_line(ruling))
+    none =>
+      Console.print("The {accusation.suspect} floor has been accused once, and that is enough.")
+  }
+}
+
 // Returns the next command that isn't dealt with here, or none if the player has left.
-fn ask(edit input: io.Reader, meeting: Meeting, question: Str) -> Command? {
+fn ask(edit input: io.Reader, edit meeting: Meeting, pair: Pair, question: Str) -> Command? {
+  require not meeting.is_over()
+
   loop {
     Console.print(question)
     match commands.parse(try input.read_line()) {
@@ -85,14 +97,21 @@ fn ask(edit input: io.Reader, meeting: Meeting, question: Str) -> Command? {
       :hint => Console.print(minutes.hints(meeting.is_rebuilt))
       :help => Console.print(report.rules(meeting.is_rebuilt))
       :unmentionable => Console.print("There is a long silence. The pillar writes nothing down.")
+      :accuse(accusation) if meeting.is_rebuilt => accuse(edit meeting, pair, accusation)
+      :bad_accusation if meeting.is_rebuilt => Console.print(
+        "Accuse the second or the fourth of a listed habit, as in \"accuse second wary\"."
+      )
       other => return other
     }
   }
 }
 
-fn ask_announcement(edit input: io.Reader, meeting: Meeting) -> Announcement? {
+fn ask_announcement(edit input: io.Reader, edit meeting: Meeting, pair: Pair) -> Announcement? {
+  require not meeting.is_over()
+
+  question = "Your announcement? (left or right, and 1 to 5 tiles)"
   loop {
-    match try ask(edit input, meeting, "Your announcement? (left or right, and 1 to 5 tiles)") {
+    match try ask(edit input, edit meeting, pair, question) {
       :announce(said) => return said
       :lean(side) => Console.print("An opinion needs tiles behind it, as in \"{side} 2\".")
       :bad_bid => Console.print(
@@ -103,9 +122,11 @@ fn ask_announcement(edit input: io.Reader, meeting: Meeting) -> Announcement? {
   }
 }
 
-fn ask_lean(edit input: io.Reader, meeting: Meeting) -> Side? {
+fn ask_lean(edit input: io.Reader, edit meeting: Meeting, pair: Pair) -> Side? {
+  require not meeting.is_over()
+
   loop {
-    match try ask(edit input, meeting, "Which way do you really lean? (left or right)") {
+    match try ask(edit input, edit meeting, pair, "Which way do you really lean? (left or right)") {
       :lean(side) => return side
       :announce(_) | :bad_bid => Console.print("Bidding has closed. Just a side, please.")
       else => Console.print("Upright is not on the agenda. Try \"left\", \"right\" or \"help\".")
@@ -121,14 +142,14 @@ fn play(edit meeting: Meeting, pair: Pair, seed: Int) {
     Console.print("\n{report.heading(meeting)}")
     while meeting.next_speaker() is some(floor) {
       said = habits.announcement(meeting, floor, edit rng)
-        else ask_announcement(edit input, meeting)
+        else ask_announcement(edit input, edit meeting, pair)
         else return
       meeting.hear(said)
       speech = Speech { floor, said }
       Console.print(report.speech_line(speech, remarks.on_speech(meeting, speech)))
     }
 
-    yours = ask_lean(edit input, meeting) else return
+    yours = ask_lean(edit input, edit meeting, pair) else return
     jolt = meeting.shake(habits.leans(meeting, pair, yours))
     Console.print("\n{report.aftermath(jolt, meeting.tiles, remarks.on_jolt(jolt))}")
   }

@@ -343,3 +343,104 @@ test "any rebuilt game that's left early agrees with the model" (
 
   with_game(() => audit_game(transcript(input, seed, habits_option(pair)), played, pair))
 }
+
+// Returns the lines that answer accusations, in order.
+fn answers(output: Str) -> List<Text> {
+  output.lines().filter_map(line => {
+    is_answer =
+      ["Upheld.", "Dismissed.", "Accuse ", "There is a long"].any(start => line.starts_with(start))
+    if is_answer or line.contains("accused once") { copy line } else { none }
+  })
+}
+
+test "rulings move tiles at once, are minuted, and stand if you leave" with scenarios {
+  input = "l2\nl\nr5\nl\naccuse second wary\nl3\nACCUSE  Fourth floor contrary\nminutes\nr\naccuse fourth nervous\naccuse second wary\nl1\nl\nminutes\nquit\n"
+  with_game(() => {
+    output = transcript(input, 11, "--habits wary,nervous")
+    expect answers(output) == [
+      "Upheld. The second floor is wary, and pays you 10 tiles.",
+      "Dismissed. The fourth floor is not contrary, and you pay it 8 tiles.",
+      "The fourth floor has been accused once, and that is enough.",
+      "The second floor has been accused once, and that is enough.",
+    ]
+    expect output.contains("""
+          1 |>L1  L  +5  | L3  R* -5  | L2  L  +9  | R3  R  -5  | R2  R  -4  | 1 right
+          2 | L1  L  -2  |>L2  L  -3  | R5! L* -6  | R1  L* -2  | R3  R +13  | 3 left
+        now | R4!        | L2         |>L3         | R1         | R1         |
+      Tiles | 103        | 82         | 105        | 101        | 109        |
+      Jolt 3: Upheld. The second floor is wary, and pays you 10 tiles.
+      Jolt 3: Dismissed. The fourth floor is not contrary, and you pay it 8 tiles.
+      "L4! R* -5": said left
+      """)
+    expect output.contains(
+      "  3. You            99\n  4. Fourth floor   94\n  5. Second floor   83\n"
+    )
+  })
+}
+
+test "an accusation at the very last question is worth one tile" with scenarios {
+  input = "l2 r r4 r l1 r l3 r r2 r l5 l r1 l l2 l r3 r l4 r r2 l l2 ".replace(" ", "\n")
+    + "accuse second contrary\naccuse fourth wary\nm\nl\n"
+  with_game(() => {
+    output = transcript(input, 6, "--habits contrary,clinging")
+    expect answers(output) == [
+      "Upheld. The second floor is contrary, and pays you 1 tile.",
+      "Dismissed. The fourth floor is not wary, and you pay it 8 tiles.",
+    ]
+    expect output.ends_with("""
+      The carpenter owns up: the second floor was contrary, and the fourth clinging.
+
+      Final count of tiles
+        1. Fourth floor  148
+        2. Ground floor   93
+        3. Second floor   91
+        4. You            86
+        5. Top floor      82
+           Total         500
+
+      The meeting goes to the fourth floor. There will be other earthquakes.
+
+      """)
+  })
+}
+
+test "two good accusations can win the meeting" with scenarios {
+  input = "accuse fourth counting\nl3\nl\nr4\nl\naccuse second loud\n"
+    + "l1 l r5 r l2 r r2 l r2 l r3 l l3 r r1 r r5 l l2 r ".replace(" ", "\n")
+  with_game(() => {
+    output = transcript(input, 6, "--habits loud,counting")
+    expect answers(output) == [
+      "Upheld. The fourth floor is counting, and pays you 12 tiles.",
+      "Upheld. The second floor is loud, and pays you 10 tiles.",
+    ]
+    expect output.contains("  1. You           118\n  2. Top floor     106\n")
+    expect output.contains("\nYou win.")
+  })
+}
+
+test "a bad accusation is shown an example, and uses up nothing" with scenarios {
+  input = "accuse\naccuse top loud\naccuse second shy\naccuse second loud twice\naccuse second nails\nl1\naccuse second loud\naccuse second shy\nquit\n"
+  example = "Accuse the second or the fourth of a listed habit, as in \"accuse second wary\"."
+  with_game(() => {
+    output = transcript(input, 3, "--habits nervous,counting")
+    expect answers(output) == [
+      example,
+      example,
+      example,
+      example,
+      "There is a long silence. The pillar writes nothing down.",
+      "Dismissed. The second floor is not loud, and you pay it 8 tiles.",
+      example,
+    ]
+    expect output.contains("  1. Second floor  108\n")
+      and output.contains("  5. You            92\n")
+  })
+}
+
+test "an ordinary meeting doesn't understand an accusation" with scenarios {
+  with_game(() => {
+    accusing =
+      "accuse second loud\naccuse\nl2\naccuse fourth counting\naccuse 3\nl\nminutes\nquit\n"
+    expect transcript(accusing, 6) == transcript("up\nup\nl2\nup\nup\nl\nminutes\nquit\n", 6)
+  })
+}

@@ -73,5 +73,10 @@ pub fn write_up(meeting: Meeting) -> Text {
     }))
   }
 
-  text + row("Tiles", "", floor => " {meeting.tiles[Int(floor)]}") + key
+  text.add(row("Tiles", "", floor => " {meeting.tiles[Int(floor)]}"))
+  for ruling in meeting.rulings {
+    text.add("Jolt {ruling.jolt_index + 1}: {report.ruling_line(ruling)}\n")
+  }
+
+  text + key
 }

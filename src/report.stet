@@ -2,9 +2,9 @@
 import unicode/wrapping
 import ./floors { Floor }
 import ./habits
-import ./meeting { Meeting, Speech, jolt_count, starting_tiles }
+import ./meeting { Meeting, Ruling, Speech, fine, jolt_count, starting_tiles }
 import ./picture
-import ./rebuilt { Habit }
+import ./rebuilt { Accusation, Habit }
 import ./remarks
 import ./stakes { Jolt }
 import ./sway
@@ -46,6 +46,8 @@ fn rules_on_habits(is_rebuilt: Bool) -> Text {
     and fourth have been rebuilt. They talk as they always did, but each leans by
     a different one of these:
     {Habit.all.map(habit => "  {habit.name.pad_end(10)}{habit.summary}").join("\n")}
+    You may accuse each once, as in "accuse second wary". If you are right, it
+    pays you a tile for each jolt still to come. If you are wrong, you pay it {fine}.
     """
 }
 
@@ -81,6 +83,16 @@ pub fn speech_line(speech: Speech, remark: Text?) -> Text {
 
   ending = if remark is some(line) { "{words.pad_end(17)}\"{line}\"" } else { words }
   "  {speech.floor.title.pad_end(14)}{ending}"
+}
+
+pub fn ruling_line(ruling: Ruling) -> Text {
+  Accusation { suspect, habit } = ruling.accusation
+  tiles = ruling.payment().with_noun("tile", "tiles")
+  if ruling.is_upheld {
+    "Upheld. The {suspect} floor is {habit}, and pays you {tiles}."
+  } else {
+    "Dismissed. The {suspect} floor is not {habit}, and you pay it {tiles}."
+  }
 }
 
 fn caption(jolt: Jolt, floor: Floor, tiles: Int) -> Text {

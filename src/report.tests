@@ -49,7 +49,7 @@ test "the rules give the extra that honesty really takes from every loser" {
     .contains("4. A winner who told the truth takes {words} from every loser.")
 }
 
-test "the rules of a rebuilt meeting list the six habits" {
+test "the rules of a rebuilt meeting list the six habits, and the stakes of an accusation" {
   usual = "Each of your colleagues has a habit, and has had it for some centuries."
   instead = """
     The ground and top floors have had their habits for some centuries. The second
@@ -61,6 +61,8 @@ test "the rules of a rebuilt meeting list the six habits" {
       nervous   Leans away from the last jolt's crowd. At first, keeps its word.
       wary      Avoids you. Expects a lie only if you lied in the last jolt.
       clinging  Follows you. Expects a lie only if you lied in most jolts so far.
+    You may accuse each once, as in "accuse second wary". If you are right, it
+    pays you a tile for each jolt still to come. If you are wrong, you pay it 8.
     """
   expect rules(is_rebuilt: false).contains(usual)
   expect rules(is_rebuilt: true) == rules(is_rebuilt: false).replace(usual, instead)
