@@ -2,7 +2,7 @@
 // print, and works out the rest from the moves that were typed.
 import ./floors { Side }
 import ./minutes { hints }
-import ./model { Model, Move, Parts, crowded_side, inches, pot, winners }
+import ./model { Charge, Model, Move, Parts, crowded_side, inches, pot, winners }
 import ./rebuilt { Habit, Pair }
 
 const titles = ["Ground floor", "Second floor", "You", "Fourth floor", "Top floor"]
@@ -79,6 +79,7 @@ fn audit_minutes(game: Model, printed: Str) {
 
   rows.push("now {expected_cells(game.coming, game.jolts.size, has_happened: false)} |")
   rows.push("Tiles | {List.filled_by(5, floor => "{game.tiles(floor)}").join(" | ")} |")
+  rows.extend(game.minuted_rulings)
   written = between(printed, "MINUTES, taken by the central pillar\n", "\n\"")
   expect written.lines().map(row => squeezed(row)) == rows
 }
@@ -121,6 +122,23 @@ const shapes = [
   "snakes",
   "snakes perfectly",
 ]
+
+// Each accusation in the coming jolt gets the model's reply, and then the same question again.
+fn audit_accusations(edit game: Model, printed: Str, charges: [Charge]) {
+  typed = charges.filter(charge => charge.jolt == game.jolts.size + 1)
+  var rest = printed
+  for charge in typed.sorted_by(charge => charge.is_at_lean) {
+    question = if charge.is_at_lean {
+      "Which way do you really lean? (left or right)"
+    } else {
+      "Your announcement? (left or right, and 1 to 5 tiles)"
+    }
+
+    exchange = "{question}\n{game.accuse(charge.suspect, charge.habit)}\n"
+    rest = rest.cut_text(exchange).1 else panic("no {exchange} in {rest}")
+    expect rest.starts_with(question)
+  }
+}
 
 fn audit_jolt(edit game: Model, printed: Str, move: Move) {
   audit_debate(edit game, printed, move)
@@ -205,13 +223,25 @@ fn audit_ending(game: Model, printed: Str) {
   }
 }
 
+// Returns the accusations that are typed at one question.
+pub fn accusations_at(charges: [Charge], jolt: Int, is_at_lean: Bool) -> Text {
+  typed = charges.filter(charge => charge.jolt == jolt and charge.is_at_lean == is_at_lean)
+  typed.map(charge => "accuse {charge.suspect} {charge.habit}\n").join("")
+}
+
 // Returns the input that plays these moves, and reads the minutes before each lean.
-pub fn input_for(moves: [Move]) -> Text {
-  moves.map(move => "{move.said} {move.bid}\nminutes\n{move.lean}\n").join("")
+pub fn input_for(moves: [Move], charges: [Charge] = []) -> Text {
+  var input = ""
+  for index, move in moves {
+    input.add("{accusations_at(charges, index + 1, is_at_lean: false)}{move.said} {move.bid}\n")
+    input.add("{accusations_at(charges, index + 1, is_at_lean: true)}minutes\n{move.lean}\n")
+  }
+
+  input
 }
 
 // `moves` has the player's move in each jolt that was finished. A rebuilt meeting has a `pair`.
-pub fn audit_game(output: Str, moves: [Move], pair: Pair? = none) {
+pub fn audit_game(output: Str, moves: [Move], pair: Pair? = none, charges: [Charge] = []) {
   (played, some(ending)) = output.cut_text("--- Afterward") else panic("the game has no ending")
   jolts = played.split_text("--- Jolt ")
   expect output.count("Sway: ") == moves.size
@@ -221,8 +251,11 @@ pub fn audit_game(output: Str, moves: [Move], pair: Pair? = none) {
   var game = Model { pair }
   for index, move in moves {
     expect jolts[index + 1].starts_with("{index + 1} of 12 ")
+    audit_accusations(edit game, jolts[index + 1], charges)
     audit_jolt(edit game, jolts[index + 1], move)
   }
+
+  if moves.size < 12 { audit_accusations(edit game, jolts[moves.size + 1], charges) }
 
   audit_ending(game, ending)
 }

@@ -1,8 +1,8 @@
 // These tests run the real main on a simulated machine.
 import server/scenarios { becomes_true, run_command, start_command }
-import ./audit { audit_game, input_for }
+import ./audit { accusations_at, audit_game, input_for }
 import ./floors { Side }
-import ./model { Move }
+import ./model { Charge, Move }
 
 fn with_game(scene: fn()) { scenarios.run(main, autostart: false, scene) }
 
@@ -324,24 +324,43 @@ test "--help tells of both ways to hold a rebuilt meeting" with scenarios {
   })
 }
 
-test "any whole rebuilt game agrees with the model" (seed: Int, pair: Pair, moves: [Move; 12])
-    with scenarios {
-  with_game(() => audit_game(transcript(input_for(moves), seed, habits_option(pair)), moves, pair))
+test "any whole rebuilt game agrees with the model" (
+  seed: Int,
+  pair: Pair,
+  moves: [Move; 12],
+  charges: [Charge?; 4],
+) with scenarios {
+  typed = charges.filter_map(charge => charge)
+  with_game(() => {
+    audit_game(transcript(input_for(moves, typed), seed, habits_option(pair)), moves, pair, typed)
+  })
 }
 
 test "any rebuilt game that's left early agrees with the model" (
   seed: Int,
   pair: Pair,
   moves: [Move; 12],
+  charges: [Charge; 4],
   departure: Departure,
 ) with scenarios {
   played = moves[..departure.finished]
   dropped = moves[departure.finished]
-  var input = "nails\nhint\n{input_for(played)}"
-  if departure.has_spoken { input.add("{dropped.said} {dropped.bid}\nminutes\n") }
-  if departure.says_so { input.add("quit\n{input_for([dropped])}") }
+  last = departure.finished + 1
+  typed =
+    charges.filter(charge => departure.has_spoken or charge.jolt != last or not charge.is_at_lean)
+  var input =
+    "nails\nhint\n{input_for(played, typed)}{accusations_at(typed, last, is_at_lean: false)}"
+  if departure.has_spoken {
+    input.add(
+      "{dropped.said} {dropped.bid}\n{accusations_at(typed, last, is_at_lean: true)}minutes\n"
+    )
+  }
 
-  with_game(() => audit_game(transcript(input, seed, habits_option(pair)), played, pair))
+  if departure.says_so {
+    input.add("quit\naccuse second loud\n{input_for([dropped])}")
+  }
+
+  with_game(() => audit_game(transcript(input, seed, habits_option(pair)), played, pair, typed))
 }
 
 // Returns the lines that answer accusations, in order.

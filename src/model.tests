@@ -1,9 +1,14 @@
 // The rules of SPEC.md and NOTES.md, written plainly for the audit. This takes a few types from the
 // game, and none of its logic. Floors count from 0 at the ground, so the player is 2.
 import ./floors { Bid, Side }
-import ./rebuilt { Habit, Pair }
+import ./rebuilt { Habit, Pair, Suspect }
 
 pub data Move { said: Side, bid: Bid, lean: Side }
+
+pub type JoltNumber = Int where 1 <= it <= 12
+
+// An accusation, and the question that it's typed at.
+pub data Charge { jolt: JoltNumber, is_at_lean: Bool, suspect: Suspect, habit: Habit }
 
 // One floor's part in a jolt.
 pub data Part { said: Side = :left, bid: Int = 0, leaned: Side = :left, gain: Int = 0 }
@@ -15,6 +20,9 @@ pub data Model {
   jolts: List<Parts> = [],
   coming: Parts = [Part {}; 5],
   confident: Side? = none,
+  accused: List<Suspect> = [],
+  awards: [Int; 5] = [0; 5],
+  minuted_rulings: List<Text> = [],
 }
 
 fn other_side(side: Side) -> Side {
@@ -66,11 +74,35 @@ fn settle(edit parts: Parts) {
   }
 }
 
-pub fn Model.tiles(self, floor: Int) -> Int { 100 + @jolts.sum(parts => parts[floor].gain) }
+pub fn Model.tiles(self, floor: Int) -> Int {
+  100 + @jolts.sum(parts => parts[floor].gain) + @awards[floor]
+}
 
 pub fn Model.hear(edit self, floor: Int, said: Side, bid: Int) {
   @coming[floor] = Part { said, bid }
   if bid >= 4 { @confident = said }
+}
+
+// Returns the reply.
+pub fn Model.accuse(edit self, suspect: Suspect, habit: Habit) -> Text {
+  pair = @pair else panic("nobody is accused in an ordinary meeting")
+  if @accused.has(suspect) {
+    return "The {suspect} floor has been accused once, and that is enough."
+  }
+
+  (floor, truth) = if suspect is :second { (1, pair.second) } else { (3, pair.fourth) }
+  award = if habit == truth { 12 - @jolts.size } else { -8 }
+  reply = match award {
+    -8 => "Dismissed. The {suspect} floor is not {habit}, and you pay it 8 tiles."
+    1 => "Upheld. The {suspect} floor is {habit}, and pays you 1 tile."
+    else => "Upheld. The {suspect} floor is {habit}, and pays you {award} tiles."
+  }
+
+  @accused.push(suspect)
+  @awards[2] += award
+  @awards[floor] -= award
+  @minuted_rulings.push("Jolt {@jolts.size + 1}: {reply}")
+  reply
 }
 
 fn Model.lean(self, floor: Int, habit: Habit) -> Side {
