@@ -463,3 +463,72 @@ test "an ordinary meeting doesn't understand an accusation" with scenarios {
     expect transcript(accusing, 6) == transcript("up\nup\nl2\nup\nup\nl\nminutes\nquit\n", 6)
   })
 }
+
+// Returns every speech and the pillar's every remark, and then each floor's lean and gain.
+fn words_and_deeds(output: Str) -> List<Text> {
+  output.lines().filter_map(line => {
+    is_word = line.contains(" tile") and line.starts_with("  ") or line.starts_with("Minuted: ")
+    if is_word or line.contains(" leaned ") { copy line.cut('(').0.trim_end() } else { none }
+  })
+}
+
+test "an accusation changes nobody's speech, lean or gain" (
+  seed: Int,
+  pair: Pair,
+  moves: [Move; 12],
+  charges: [Charge; 3],
+) with scenarios {
+  with_game(() => {
+    peaceful = words_and_deeds(transcript(input_for(moves), seed, habits_option(pair)))
+    expect peaceful.size >= 12 * 11
+    expect words_and_deeds(transcript(input_for(moves, charges), seed, habits_option(pair)))
+      == peaceful
+  })
+}
+
+// Returns the leans in the picture of a jolt, if this line is part of one.
+fn leans_drawn(lines: [Str], at: Int) -> List<Text> {
+  spire = lines[..at].find_last_where(line => line.trim() == "+") else return []
+  picture = lines[spire..].first_items(11)
+  if at >= spire + picture.size { return [] }
+  picture.filter_map(line => copy (try line.cut_text(" leaned ").1).first_bytes(5))
+}
+
+// Says that two meetings print the same until a lean or a ruling differs, or the carpenter speaks.
+fn differ_only_fairly(one: [Str], other: [Str]) -> Bool {
+  for at, line in one {
+    rival = other.get(at) else return false
+    if line == rival { continue }
+
+    return match (line.cut(' ').0, rival.cut(' ').0) {
+      ("Upheld.", "Dismissed.") | ("Dismissed.", "Upheld.") => true
+      _ if line.starts_with("The carpenter") => one.count(text => text.contains("Sway: ")) == 12
+      else => leans_drawn(one, at) != leans_drawn(other, at)
+    }
+  }
+
+  one.size == other.size
+}
+
+// Each rival shares one of the two habits, so that the meetings stay alike for longer.
+test "only leans and rulings give a habit away" (
+  seed: Int,
+  pair: Pair,
+  moves: [Move; 12],
+  charges: [Charge; 4],
+  finished: Finished?,
+) with scenarios {
+  played = moves[..finished else 12]
+  input = input_for(played, charges).replace("minutes\n", "hint\nhelp\naccuse\nminutes\n")
+  with_game(() => {
+    output = transcript(input, seed, habits_option(pair))
+    for habit in rebuilt.Habit.all.filter(habit => habit != pair.second and habit != pair.fourth) {
+      for rival in [Pair { ..pair, second: habit }, Pair { ..pair, fourth: habit }] {
+        expect differ_only_fairly(
+          output.lines(),
+          transcript(input, seed, habits_option(rival)).lines(),
+        )
+      }
+    }
+  })
+}
