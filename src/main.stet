@@ -45,6 +45,30 @@ claim before Meeting.shake(state, leans) {
     and leans == chosen
 }
 
+// The habits are chosen once. The floors lean by them all meeting, and the carpenter is told them.
+claim before choose_pair(_, _) { not choose_pair called }
+claim before habits.leans(_, pair, _) { last choose_pair returned chosen and pair == chosen }
+claim before ending.closing(_, pair) { last choose_pair returned chosen and pair == chosen }
+
+// The accusation that you've just typed is upheld exactly when it names that floor's habit.
+claim before Meeting.rule_on(_, accusation, is_upheld) {
+  last io.Reader.read_line returned some(line)
+    and commands.parse(line) == :accuse(accusation)
+    and last choose_pair returned chosen
+    and is_upheld
+      == (accusation.habit
+        == if accusation.suspect is :second { chosen.second } else { chosen.fourth })
+}
+
+// Every ruling still stands at the ending, even if you leave.
+claim before ending.closing(ended, _) {
+  if Meeting.rule_on called {
+    last Meeting.rule_on(state, _, _) returned _ and ended.rulings == state.rulings
+  } else {
+    ended.rulings.is_empty()
+  }
+}
+
 // The reports are written from the jolt that has just happened, and the meeting as it stands.
 claim before report.aftermath(jolt, tiles, _) {
   last Meeting.shake(state, _) returned shaken and jolt == shaken and tiles == state.tiles
@@ -90,6 +114,13 @@ fn ask(edit input: io.Reader, edit meeting: Meeting, pair: Pair, question: Str) 
   require not meeting.is_over()
 
   loop {
+    invariant meeting.jolts == old meeting.jolts
+    invariant if Meeting.rule_on called {
+      last Meeting.rule_on(state, _, _) returned _ and meeting.rulings == state.rulings
+    } else {
+      meeting.rulings == old meeting.rulings
+    }
+
     Console.print(question)
     match commands.parse(try input.read_line()) {
       :quit => return none
@@ -111,6 +142,13 @@ fn ask_announcement(edit input: io.Reader, edit meeting: Meeting, pair: Pair) ->
 
   question = "Your announcement? (left or right, and 1 to 5 tiles)"
   loop {
+    invariant meeting.jolts == old meeting.jolts
+    invariant if Meeting.rule_on called {
+      last Meeting.rule_on(state, _, _) returned _ and meeting.rulings == state.rulings
+    } else {
+      meeting.rulings == old meeting.rulings
+    }
+
     match try ask(edit input, edit meeting, pair, question) {
       :announce(said) => return said
       :lean(side) => Console.print("An opinion needs tiles behind it, as in \"{side} 2\".")
@@ -126,6 +164,13 @@ fn ask_lean(edit input: io.Reader, edit meeting: Meeting, pair: Pair) -> Side? {
   require not meeting.is_over()
 
   loop {
+    invariant meeting.jolts == old meeting.jolts
+    invariant if Meeting.rule_on called {
+      last Meeting.rule_on(state, _, _) returned _ and meeting.rulings == state.rulings
+    } else {
+      meeting.rulings == old meeting.rulings
+    }
+
     match try ask(edit input, edit meeting, pair, "Which way do you really lean? (left or right)") {
       :lean(side) => return side
       :announce(_) | :bad_bid => Console.print("Bidding has closed. Just a side, please.")
@@ -139,8 +184,32 @@ fn play(edit meeting: Meeting, pair: Pair, seed: Int) {
   var input = io.stdin(), rng = random.stream(seed, 0)
   var remarks = Remarks.new(random.stream(seed, 1))  // Editing a joke mustn't change a seed's game.
   while not meeting.is_over() {
+    invariant if Meeting.shake called {
+      last Meeting.shake(state, _) returned _ and meeting.jolts == state.jolts
+    } else {
+      meeting.jolts == old meeting.jolts
+    }
+
+    invariant if Meeting.rule_on called {
+      last Meeting.rule_on(state, _, _) returned _ and meeting.rulings == state.rulings
+    } else {
+      meeting.rulings == old meeting.rulings
+    }
+
     Console.print("\n{report.heading(meeting)}")
     while meeting.next_speaker() is some(floor) {
+      invariant if Meeting.shake called {
+        last Meeting.shake(state, _) returned _ and meeting.jolts == state.jolts
+      } else {
+        meeting.jolts == old meeting.jolts
+      }
+
+      invariant if Meeting.rule_on called {
+        last Meeting.rule_on(state, _, _) returned _ and meeting.rulings == state.rulings
+      } else {
+        meeting.rulings == old meeting.rulings
+      }
+
       said = habits.announcement(meeting, floor, edit rng)
         else ask_announcement(edit input, edit meeting, pair)
         else return
@@ -155,6 +224,10 @@ fn play(edit meeting: Meeting, pair: Pair, seed: Int) {
   }
 }
 
+fn choose_pair(options: Options, seed: Int) -> Pair {
+  options.habits else if options.rebuilt { rebuilt.draw(seed) } else { rebuilt.original }
+}
+
 fn main() -> u8 {
   // A meeting that opens gets its ending, however it stops, and the ending is printed.
   claim after report.opening(_, _) returned _ { ending.closing returned _ }
@@ -162,7 +235,7 @@ fn main() -> u8 {
 
   options = cli.read<Options>("five-floors") catch e { return cli.report(e) }
   seed = options.seed else (1 + Random.below(999_999))
-  pair = options.habits else if options.rebuilt { rebuilt.draw(seed) } else { rebuilt.original }
+  pair = choose_pair(options, seed)
   var meeting = Meeting.new(is_rebuilt: options.rebuilt or options.habits is not none)
   var exit_code: u8 = 0
   Console.print(report.opening(seed, meeting.is_rebuilt))
