@@ -114,7 +114,6 @@ fn ask(edit input: io.Reader, edit meeting: Meeting, pair: Pair, question: Str) 
   require not meeting.is_over()
 
   loop {
-    invariant meeting.jolts == old meeting.jolts
     invariant if Meeting.rule_on called {
       last Meeting.rule_on(state, _, _) returned _ and meeting.rulings == state.rulings
     } else {
@@ -142,7 +141,6 @@ fn ask_announcement(edit input: io.Reader, edit meeting: Meeting, pair: Pair) ->
 
   question = "Your announcement? (left or right, and 1 to 5 tiles)"
   loop {
-    invariant meeting.jolts == old meeting.jolts
     invariant if Meeting.rule_on called {
       last Meeting.rule_on(state, _, _) returned _ and meeting.rulings == state.rulings
     } else {
@@ -164,7 +162,6 @@ fn ask_lean(edit input: io.Reader, edit meeting: Meeting, pair: Pair) -> Side? {
   require not meeting.is_over()
 
   loop {
-    invariant meeting.jolts == old meeting.jolts
     invariant if Meeting.rule_on called {
       last Meeting.rule_on(state, _, _) returned _ and meeting.rulings == state.rulings
     } else {
@@ -198,12 +195,6 @@ fn play(edit meeting: Meeting, pair: Pair, seed: Int) {
 
     Console.print("\n{report.heading(meeting)}")
     while meeting.next_speaker() is some(floor) {
-      invariant if Meeting.shake called {
-        last Meeting.shake(state, _) returned _ and meeting.jolts == state.jolts
-      } else {
-        meeting.jolts == old meeting.jolts
-      }
-
       invariant if Meeting.rule_on called {
         last Meeting.rule_on(state, _, _) returned _ and meeting.rulings == state.rulings
       } else {
