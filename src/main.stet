@@ -50,6 +50,9 @@ claim before choose_pair(_, _) { not choose_pair called }
 claim before habits.leans(_, pair, _) { last choose_pair returned chosen and pair == chosen }
 claim before ending.closing(_, pair) { last choose_pair returned chosen and pair == chosen }
 
+// In an ordinary meeting, they're the two habits that those floors always had.
+claim before habits.leans(state, pair, _) { state.is_rebuilt or pair == rebuilt.original }
+
 // The accusation that you've just typed is upheld exactly when it names that floor's habit.
 claim before Meeting.rule_on(_, accusation, is_upheld) {
   last io.Reader.read_line returned some(line)
