@@ -102,6 +102,15 @@ claim before Remarks.on_speech(_, seen, speech) {
 
 claim before Remarks.on_jolt(_, jolt) { last Meeting.shake returned shaken and jolt == shaken }
 
+// Says that nothing but `rule_on` has changed the rulings since `earlier`.
+spec fn rulings_stand(meeting: Meeting, earlier: Meeting) -> Bool {
+  if Meeting.rule_on called {
+    last Meeting.rule_on(state, _, _) returned _ and meeting.rulings == state.rulings
+  } else {
+    meeting.rulings == earlier.rulings
+  }
+}
+
 fn accuse(edit meeting: Meeting, pair: Pair, accusation: Accusation) {
   require meeting.is_rebuilt and not meeting.is_over()
 
@@ -117,11 +126,7 @@ fn ask(edit input: io.Reader, edit meeting: Meeting, pair: Pair, question: Str) 
   require not meeting.is_over()
 
   loop {
-    invariant if Meeting.rule_on called {
-      last Meeting.rule_on(state, _, _) returned _ and meeting.rulings == state.rulings
-    } else {
-      meeting.rulings == old meeting.rulings
-    }
+    invariant rulings_stand(meeting, old meeting)
 
     Console.print(question)
     match commands.parse(try input.read_line()) {
@@ -144,11 +149,7 @@ fn ask_announcement(edit input: io.Reader, edit meeting: Meeting, pair: Pair) ->
 
   question = "Your announcement? (left or right, and 1 to 5 tiles)"
   loop {
-    invariant if Meeting.rule_on called {
-      last Meeting.rule_on(state, _, _) returned _ and meeting.rulings == state.rulings
-    } else {
-      meeting.rulings == old meeting.rulings
-    }
+    invariant rulings_stand(meeting, old meeting)
 
     match try ask(edit input, edit meeting, pair, question) {
       :announce(said) => return said
@@ -165,11 +166,7 @@ fn ask_lean(edit input: io.Reader, edit meeting: Meeting, pair: Pair) -> Side? {
   require not meeting.is_over()
 
   loop {
-    invariant if Meeting.rule_on called {
-      last Meeting.rule_on(state, _, _) returned _ and meeting.rulings == state.rulings
-    } else {
-      meeting.rulings == old meeting.rulings
-    }
+    invariant rulings_stand(meeting, old meeting)
 
     match try ask(edit input, edit meeting, pair, "Which way do you really lean? (left or right)") {
       :lean(side) => return side
@@ -190,19 +187,11 @@ fn play(edit meeting: Meeting, pair: Pair, seed: Int) {
       meeting.jolts == old meeting.jolts
     }
 
-    invariant if Meeting.rule_on called {
-      last Meeting.rule_on(state, _, _) returned _ and meeting.rulings == state.rulings
-    } else {
-      meeting.rulings == old meeting.rulings
-    }
+    invariant rulings_stand(meeting, old meeting)
 
     Console.print("\n{report.heading(meeting)}")
     while meeting.next_speaker() is some(floor) {
-      invariant if Meeting.rule_on called {
-        last Meeting.rule_on(state, _, _) returned _ and meeting.rulings == state.rulings
-      } else {
-        meeting.rulings == old meeting.rulings
-      }
+      invariant rulings_stand(meeting, old meeting)
 
       said = habits.announcement(meeting, floor, edit rng)
         else ask_announcement(edit input, edit meeting, pair)
