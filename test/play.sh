@@ -48,6 +48,25 @@ spaces() { head -c 5000000 /dev/zero | tr '\0' ' '; }
 expect_count 1 'You           LEFT, 5 tiles!'
 expect_ending
 
+# So is an accusation, and one that runs on for ten million words is shown an example.
+{
+  for part in ACCUSE fourth floor nervous; do printf '%s' "$part"; spaces; done
+  printf '\naccuse'
+  yes ' a' | head -n 10000000 | tr -d '\n'
+  printf '\n'
+  cat moves
+} | "$PROGRAM" --habits wary,nervous > out
+expect_count 1 'Upheld. The fourth floor is nervous, and pays you 12 tiles.'
+expect_count 1 'Accuse the second or the fourth'
+expect_count 1 'the second floor was wary, and the fourth nervous.'
+expect_ending
+
+# A rebuilt meeting's number replays it, habits and all.
+"$PROGRAM" --rebuilt < moves > out
+expect_count 1 'The carpenter owns up'
+seed=$(sed -n 's/^Extraordinary meeting no\. //p' out)
+"$PROGRAM" --rebuilt --seed "$seed" < moves | diff out -
+
 # Input that can't be read is reported, and the pagoda still stands.
 status=0
 "$PROGRAM" < . > out 2> errors || status=$?
