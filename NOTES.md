@@ -1,7 +1,7 @@
 # Notes
 
 ## Open questions about the spec
-- **Is `accuse` the first word of `accuse: second wary`?** Here it is, since a word ends at anything but a letter, as it does for nails. So that line is shown the example, and `accused` isn't understood.
+- **What should happen when I can't afford another fine?** The ticket lets me accuse until I'm upheld, which allows ten fines, or 80 tiles, and the jolts can cost 84 more. That breaks rule 1: with `--seed 10 --habits loud,counting`, four fines and then `l5`, `r` in every jolt would leave me with -4. Here rule 1 wins, and an accusation isn't heard unless I can spare its fine, as set out below. So in the first jolt, two dismissals stop me from accusing until later. To hear them all, the game would need a rule for a player who runs out of tiles.
 
 ## Rules that must always hold
 These hold in a rebuilt meeting too, accusations included.
@@ -17,6 +17,9 @@ These hold in a rebuilt meeting too, accusations included.
 10. The same seed and the same moves give the same game as before, however I spell the moves.
 11. An accusation is upheld exactly when it names the habit by which that floor leans all meeting.
 12. Until the carpenter speaks, only leans and rulings give a rebuilt floor's habit away: two rebuilt meetings with the same number and the same typing print the same until a lean or a ruling differs.
+13. A floor pays for being found out once at most.
+14. I never pay twice for accusing the same floor of the same habit.
+15. No accusation changes anybody's speech or lean.
 
 ## Other rules that a player would notice
 The first four give the habits away.
@@ -53,9 +56,13 @@ In a rebuilt meeting:
 - The rules list the six habits, and the two floors have hints that fit any of them.
 - An accusation is `accuse`, `second` or `fourth`, an optional `floor` and a habit, in any case, with any spaces between. It can be made at either question, which is then asked again.
 - If it's upheld, that floor pays me a tile for each jolt not yet settled, from 12 down to 1. If it's dismissed, I pay that floor 8, and am not told its habit.
-- Those tiles move at once, and stay moved if I leave. They count in every total, place and verdict, but in no jolt's gains, and change nobody's speech or lean.
-- Each of the two floors can be accused once. A second try is refused at no cost.
-- Any other line whose first word is `accuse` is shown an example, and uses up nothing. The silence about nails comes first. In an ordinary meeting, `accuse` isn't understood.
+- Those tiles move at once, and stay moved if I leave. They count in every total, place and verdict, but in no jolt's gains.
+- After a dismissal I can accuse that floor of another habit, at once or later, on the same terms. Earlier fines aren't given back.
+- An accusation is refused by the first of these that applies. A refusal costs nothing, isn't minuted, and is followed by the question again.
+  - That floor's habit has been upheld: "The second floor has been found out, and that is enough."
+  - That habit has been dismissed for that floor: "It is already minuted that the fourth floor is not loud."
+  - A fine would leave me less than the unsettled jolts could cost: "You cannot spare 8 tiles for a fine, with the earthquake still to pay for." A jolt could cost 7, or my bid and 2 once I've announced. A true accusation is refused too, or the refusal would give the habit away. I can always spare the meeting's first two fines, and can try again once I have the tiles.
+- Any other line whose first word is `accuse` is shown an example, and uses up nothing. A word ends at anything but a letter, so that includes `accuse: second wary`. The silence about nails comes first. In an ordinary meeting, `accuse` isn't understood.
 - The minutes list the rulings in order, under the tiles.
 - After twelve jolts, the carpenter names both habits. An adjourned meeting keeps them secret.
 - When others win, the verdict stops at "There will be other earthquakes."
