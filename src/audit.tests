@@ -1,6 +1,6 @@
 // Checks a printed game against the model. It takes only the other floors' announcements from the
 // print, and works out the rest from the moves that were typed.
-import ./floors { Side }
+import ./floors { Bid, Side }
 import ./minutes { hints }
 import ./model { Charge, Model, Move, Parts, crowded_side, inches, pot, winners }
 import ./rebuilt { Habit, Pair }
@@ -124,7 +124,7 @@ const shapes = [
 ]
 
 // Each accusation in the coming jolt gets the model's reply, and then the same question again.
-fn audit_accusations(edit game: Model, printed: Str, charges: [Charge]) {
+fn audit_accusations(edit game: Model, printed: Str, charges: [Charge], bid: Bid?) {
   typed = charges.filter(charge => charge.jolt == game.jolts.size + 1)
   var rest = printed
   for charge in typed.sorted_by(charge => charge.is_at_lean) {
@@ -134,7 +134,8 @@ fn audit_accusations(edit game: Model, printed: Str, charges: [Charge]) {
       "Your announcement? (left or right, and 1 to 5 tiles)"
     }
 
-    exchange = "{question}\n{game.accuse(charge.suspect, charge.habit)}\n"
+    reply = game.accuse(charge.suspect, charge.habit, if charge.is_at_lean { bid } else { none })
+    exchange = "{question}\n{reply}\n"
     rest = rest.cut_text(exchange).1 else panic("no {exchange} in {rest}")
     expect rest.starts_with(question)
   }
@@ -241,7 +242,14 @@ pub fn input_for(moves: [Move], charges: [Charge] = []) -> Text {
 }
 
 // `moves` has the player's move in each jolt that was finished. A rebuilt meeting has a `pair`.
-pub fn audit_game(output: Str, moves: [Move], pair: Pair? = none, charges: [Charge] = []) {
+// `dropped_bid` is the player's bid in the jolt that they left, if they made one.
+pub fn audit_game(
+  output: Str,
+  moves: [Move],
+  pair: Pair? = none,
+  charges: [Charge] = [],
+  dropped_bid: Bid? = none,
+) {
   (played, some(ending)) = output.cut_text("--- Afterward") else panic("the game has no ending")
   jolts = played.split_text("--- Jolt ")
   expect output.count("Sway: ") == moves.size
@@ -251,11 +259,13 @@ pub fn audit_game(output: Str, moves: [Move], pair: Pair? = none, charges: [Char
   var game = Model { pair }
   for index, move in moves {
     expect jolts[index + 1].starts_with("{index + 1} of 12 ")
-    audit_accusations(edit game, jolts[index + 1], charges)
+    audit_accusations(edit game, jolts[index + 1], charges, move.bid)
     audit_jolt(edit game, jolts[index + 1], move)
   }
 
-  if moves.size < 12 { audit_accusations(edit game, jolts[moves.size + 1], charges) }
+  if moves.size < 12 {
+    audit_accusations(edit game, jolts[moves.size + 1], charges, dropped_bid)
+  }
 
   audit_ending(game, ending)
 }

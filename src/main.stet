@@ -8,7 +8,7 @@ import ./commands { Command }
 import ./ending
 import ./floors { Announcement, Side }
 import ./habits
-import ./meeting { Meeting, Speech }
+import ./meeting { Meeting, Speech, fine }
 import ./minutes
 import ./rebuilt { Accusation, Pair }
 import ./remarks { Remarks }
@@ -114,11 +114,14 @@ spec fn rulings_stand(meeting: Meeting, earlier: Meeting) -> Bool {
 fn accuse(edit meeting: Meeting, pair: Pair, accusation: Accusation) {
   require meeting.is_rebuilt and not meeting.is_over()
 
-  match meeting.rule_on(accusation, pair.upholds(accusation)) {
-    some(ruling) => Console.print(report.ruling_line(ruling))
-    none =>
-      Console.print("The {accusation.suspect} floor has been accused once, and that is enough.")
-  }
+  Accusation { suspect, habit } = accusation
+  Console.print(match meeting.rule_on(accusation, pair.upholds(accusation)) {
+    :ruled(ruling) => report.ruling_line(ruling)
+    :already_found_out => "The {suspect} floor has been found out, and that is enough."
+    :already_dismissed => "It is already minuted that the {suspect} floor is not {habit}."
+    :cannot_spare_fine =>
+      "You cannot spare {fine} tiles for a fine, with the earthquake still to pay for."
+  })
 }
 
 // Returns the next command that isn't dealt with here, or none if the player has left.

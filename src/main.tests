@@ -360,15 +360,18 @@ test "any rebuilt game that's left early agrees with the model" (
     input.add("quit\naccuse second loud\n{input_for([dropped])}")
   }
 
-  with_game(() => audit_game(transcript(input, seed, habits_option(pair)), played, pair, typed))
+  dropped_bid = if departure.has_spoken { dropped.bid } else { none }
+  with_game(() => {
+    audit_game(transcript(input, seed, habits_option(pair)), played, pair, typed, dropped_bid)
+  })
 }
 
 // Returns the lines that answer accusations, in order.
 fn answers(output: Str) -> List<Text> {
+  starts = ["Upheld.", "Dismissed.", "It is already", "You cannot", "Accuse ", "There is a long"]
   output.lines().filter_map(line => {
-    is_answer =
-      ["Upheld.", "Dismissed.", "Accuse ", "There is a long"].any(start => line.starts_with(start))
-    if is_answer or line.contains("accused once") { copy line } else { none }
+    is_answer = starts.any(start => line.starts_with(start)) or line.contains("been found out")
+    if is_answer { copy line } else { none }
   })
 }
 
@@ -379,8 +382,8 @@ test "rulings move tiles at once, are minuted, and stand if you leave" with scen
     expect answers(output) == [
       "Upheld. The second floor is wary, and pays you 10 tiles.",
       "Dismissed. The fourth floor is not contrary, and you pay it 8 tiles.",
-      "The fourth floor has been accused once, and that is enough.",
-      "The second floor has been accused once, and that is enough.",
+      "Upheld. The fourth floor is nervous, and pays you 9 tiles.",
+      "The second floor has been found out, and that is enough.",
     ]
     expect output.contains("""
           1 |>L1  L  +5  | L3  R* -5  | L2  L  +9  | R3  R  -5  | R2  R  -4  | 1 right
@@ -392,7 +395,7 @@ test "rulings move tiles at once, are minuted, and stand if you leave" with scen
       "L4! R* -5": said left
       """)
     expect output.contains(
-      "  3. You            99\n  4. Fourth floor   94\n  5. Second floor   83\n"
+      "  3. You           108\n  4. Fourth floor   85\n  5. Second floor   83\n"
     )
   })
 }

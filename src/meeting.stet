@@ -1,5 +1,5 @@
 // The state of a game. All of it is public knowledge: a lean only gets here once it has happened.
-import ./floors { Announcement, Announcements, Floor, Leans, by_floor }
+import ./floors { Announcement, Announcements, Floor, Leans, by_floor, max_bid }
 import ./rebuilt { Accusation, Suspect }
 import ./stakes { Jolt, max_loss }
 
@@ -25,10 +25,27 @@ fn Ruling.gain(self, floor: Floor) -> Int {
   if floor is :third { yours } else if floor == @accusation.suspect.floor { -yours } else { 0 }
 }
 
-// Returns the most that an accusation of this suspect could still cost a floor.
-spec fn at_risk(rulings: [Ruling], suspect: Suspect, floor: Floor) -> Int {
-  if rulings.any(ruling => ruling.accusation.suspect == suspect) { return 0 }
-  if floor is :third { fine } else if floor == suspect.floor { jolt_count } else { 0 }
+// An accusation gets a ruling, or is refused for one of three reasons.
+pub type Answer = ruled(Ruling) | already_found_out | already_dismissed | cannot_spare_fine
+
+fn is_found_out(rulings: [Ruling], suspect: Suspect) -> Bool {
+  rulings.any(ruling => ruling.is_upheld and ruling.accusation.suspect == suspect)
+}
+
+// Returns the most that a floor could still be made to pay, once this many jolts are settled. Fines
+// aren't counted, since an accusation is only heard if its fine can be spared.
+spec fn at_risk(speeches: [Speech], settled: Int, rulings: [Ruling], floor: Floor) -> Int {
+  in_jolts = 7 * (12 - settled)
+  match floor {
+    :ground | :top => in_jolts
+    :second => in_jolts + if is_found_out(rulings, :second) { 0 } else { 12 }
+    :fourth => in_jolts + if is_found_out(rulings, :fourth) { 0 } else { 12 }
+    :third => {
+      your_turn = 5 * settled + (2 - settled).floor_mod(5)
+      yours = speeches.get(your_turn) else return in_jolts
+      in_jolts - 7 + (yours.said.bid + 2)
+    }
+  }
 }
 
 pub type Meeting {
@@ -40,14 +57,12 @@ pub type Meeting {
 }
   // The total never changes.
   claim @tiles.sum() == 5 * starting_tiles
-  // Every floor can afford to lose every jolt and ruling that's left, so nobody ever runs short.
-  // The player has nothing to spare: twelve losses of 7 and two fines of 8 come to 100.
+  // Every floor can afford to lose every jolt that's left, and to be found out, so nobody ever runs
+  // short.
   claim every floor: Floor {
-    @tiles[Int(floor)]
-      >= max_loss * (jolt_count - @jolts.size)
-        + at_risk(@rulings, :second, floor)
-        + at_risk(@rulings, :fourth, floor)
+    @tiles[Int(floor)] >= at_risk(@speeches, @jolts.size, @rulings, floor)
   }
+  claim every held in @tiles { held >= 0 }
   claim @jolts.size <= jolt_count
   claim 5 * @jolts.size <= @speeches.size <= 5 * @jolts.size + 5
   // A floor's tiles are accounted for by its own gains and losses.
@@ -57,10 +72,15 @@ pub type Meeting {
         + @jolts.sum(jolt => jolt.gain(floor))
         + @rulings.sum(ruling => ruling.gain(floor))
   }
-  // Only a rebuilt floor is ever ruled on, and only once.
+  // Only a rebuilt floor is ever ruled on.
   claim @is_rebuilt or @rulings.is_empty()
+  // A floor pays for being found out once at most.
   claim every suspect: Suspect {
-    @rulings.count(ruling => ruling.accusation.suspect == suspect) <= 1
+    @rulings.count(ruling => ruling.is_upheld and ruling.accusation.suspect == suspect) <= 1
+  }
+  // You never pay twice for accusing the same floor of the same habit.
+  claim every accusation: Accusation {
+    @rulings.count(ruling => ruling.accusation == accusation) <= 1
   }
   // Turns go up the building and round, and each jolt's begin a floor higher.
   claim every at, speech in @speeches { Int(speech.floor) == (at / 5 + at) % 5 }
@@ -139,16 +159,21 @@ pub fn Meeting.shake(edit self, leans: Leans) -> Jolt {
   jolt
 }
 
-// Records the ruling, and moves the tiles. Returns none if that floor has been accused already.
-pub fn Meeting.rule_on(edit self, accusation: Accusation, is_upheld: Bool) -> Ruling? {
+// Returns the tiles that the player would have left after losing all that the unsettled jolts could
+// cost. The coming one costs less if they've already made a low bid on it.
+fn Meeting.spare_tiles(self) -> Int {
+  bid = @debate().first_where(speech => speech.floor is :third)?.said.bid else max_bid
+  @tiles[Int(Floor.third)] - max_loss * (jolt_count - @jolts.size) + (max_bid - bid)
+}
+
+// Records the ruling and moves the tiles, unless the accusation is refused.
+pub fn Meeting.rule_on(edit self, accusation: Accusation, is_upheld: Bool) -> Answer {
   require @is_rebuilt and not @is_over()
   spec accused = if accusation.suspect is :second { 1 } else { 3 }
   spec award = if is_upheld { 12 - (old @jolts).size } else { -8 }
   claim @jolts == old @jolts and @speeches == old @speeches
-  claim (result is none)
-    == (old @rulings).any(earlier => earlier.accusation.suspect == accusation.suspect)
-  claim if result is none { identical(self, old self) }
-  claim if result is some(made) {
+  claim if result is not :ruled(_) { identical(self, old self) }
+  claim if result is :ruled(made) {
     made.accusation == accusation
       and made.is_upheld == is_upheld
       and made.jolt_index == @jolts.size
@@ -159,10 +184,30 @@ pub fn Meeting.rule_on(edit self, accusation: Accusation, is_upheld: Bool) -> Ru
       and every at in 0..5 { at == 2 or at == accused or @tiles[at] == (old @tiles)[at] }
   }
 
-  if @rulings.any(earlier => earlier.accusation.suspect == accusation.suspect) { return none }
+  // The first reason to refuse is the one that's given. None depends on whether you're right.
+  spec was_found_out = (old @rulings).any(
+    earlier => earlier.is_upheld and earlier.accusation.suspect == accusation.suspect
+  )
+  spec was_dismissed =
+    (old @rulings).any(earlier => not earlier.is_upheld and earlier.accusation == accusation)
+  spec could_run_short =
+    old @tiles[2] - 8 < at_risk(old @speeches, (old @jolts).size, old @rulings, :third)
+  claim if was_found_out {
+    result is :already_found_out
+  } else if was_dismissed {
+    result is :already_dismissed
+  } else if could_run_short {
+    result is :cannot_spare_fine
+  } else {
+    result is :ruled(_)
+  }
+
+  if is_found_out(@rulings, accusation.suspect) { return :already_found_out }
+  if @rulings.any(earlier => earlier.accusation == accusation) { return :already_dismissed }
+  if @spare_tiles() < fine { return :cannot_spare_fine }
 
   ruling = Ruling { accusation, is_upheld, jolt_index: JoltIndex(@jolts.size) }
   @tiles = by_floor(floor => @tiles[Int(floor)] + ruling.gain(floor))
   @rulings.push(ruling)
-  ruling
+  :ruled(ruling)
 }

@@ -1,4 +1,5 @@
 import ./examples { announcement_of, jolt_of, leans_of }
+import ./rebuilt { Habit }
 
 fn Meeting.play(edit self, jolt: Jolt) {
   while @next_speaker() is some(floor) { @hear(jolt.said[Int(floor)]) }
@@ -26,28 +27,72 @@ test "the worst possible game leaves a floor with tiles" {
   expect meeting.tiles == [232, 16, 16, 16, 220]
 }
 
-fn Meeting.accuse(edit self, suspect: Suspect, is_upheld: Bool) -> Ruling? {
-  @rule_on(Accusation { suspect, habit: :wary }, is_upheld)
+// In these tests, it's right to accuse either floor of being wary.
+fn Meeting.accuse(edit self, suspect: Suspect, habit: Habit) -> Answer {
+  @rule_on(Accusation { suspect, habit }, is_upheld: habit is :wary)
+}
+
+fn Answer.payment(self) -> Int? {
+  if self is :ruled(ruling) { ruling.payment() } else { none }
 }
 
 test "an upheld accusation earns a tile for each jolt that isn't settled" {
   (settled, award) = each((0, 12), (5, 7), (11, 1))
   var meeting = Meeting.new(is_rebuilt: true)
   for _ in 0..settled { meeting.play(jolt_of("L1 L1 L1 L1 L1", "LLLLL")) }
-  expect meeting.accuse(:fourth, is_upheld: true)?.payment() == award
+  expect meeting.accuse(:fourth, :wary).payment() == award
   expect meeting.tiles == [100, 100, 100 + award, 100 - award, 100]
 }
 
-test "a dismissed accusation costs 8, and a second try costs nothing" {
+test "a dismissed habit costs 8 for each floor, and nothing when it's tried again" {
   var meeting = Meeting.new(is_rebuilt: true)
-  expect meeting.accuse(:second, is_upheld: false)?.payment() == 8
-  expect meeting.accuse(:second, is_upheld: each(false, true)) is none
+  expect meeting.accuse(:second, :loud).payment() == 8
+  expect meeting.accuse(:second, :loud) is :already_dismissed
   expect meeting.tiles == [100, 108, 92, 100, 100] and meeting.rulings.size == 1
+  expect meeting.accuse(:fourth, :loud).payment() == 8
+}
+
+test "a floor can be found out after a dismissal, keeps the fine, and pays only once" {
+  var meeting = Meeting.new(is_rebuilt: true)
+  expect meeting.accuse(:second, :loud).payment() == 8
+  expect meeting.accuse(:second, :wary).payment() == 12
+  expect meeting.accuse(:second, each(Habit.all)) is :already_found_out
+  expect meeting.tiles == [100, 96, 104, 100, 100] and meeting.rulings.size == 2
+}
+
+test "right or wrong, an accusation waits until its fine can be spared" {
+  habit: Habit = each(:wary, :nervous)
+  var meeting = Meeting.new(is_rebuilt: true)
+  for suspect in Suspect.all { _ = meeting.accuse(suspect, :loud) }
+  expect meeting.accuse(:second, habit) is :cannot_spare_fine
+  expect meeting.accuse(:second, :loud) is :already_dismissed
+  expect meeting.tiles == [100, 108, 84, 108, 100] and meeting.rulings.size == 2
+
+  for _ in 0..2 { meeting.play(jolt_of("L1 L1 L1 L1 L1", "LLLLL")) }
+  expect meeting.accuse(:second, habit) is :ruled(_)
+}
+
+test "a lower bid can spare the last tile of a fine" {
+  (word, payment) = each(("L5", none), ("L4", some(8)))
+  var meeting = Meeting.new(is_rebuilt: true)
+  for suspect in Suspect.all { _ = meeting.accuse(suspect, :loud) }
+  meeting.play(jolt_of("L1 L1 L1 L1 L1", "LLLLL"))
+  meeting.hear(announcement_of("L1"))
+  expect meeting.accuse(:second, :nervous) is :cannot_spare_fine
+
+  for said in [word, "L1", "L1", "L1"] { meeting.hear(announcement_of(said)) }
+  expect meeting.accuse(:second, :nervous).payment() == payment
 }
 
 test "the worst possible rebuilt game takes your last tile, and no more" {
   var meeting = Meeting.new(is_rebuilt: true)
-  for suspect in Suspect.all { _ = meeting.accuse(suspect, is_upheld: false) }
-  while not meeting.is_over() { meeting.play(jolt_of("R1 L5 L5 L5 R1", "RLLLR")) }
+  while not meeting.is_over() {
+    for habit in Habit.all.filter(habit => habit is not :wary) {
+      for suspect in Suspect.all { _ = meeting.accuse(suspect, habit) }
+    }
+
+    meeting.play(jolt_of("R1 L5 L5 L5 R1", "RLLLR"))
+  }
+
   expect meeting.tiles == [232, 24, 0, 24, 220]
 }

@@ -20,7 +20,8 @@ pub data Model {
   jolts: List<Parts> = [],
   coming: Parts = [Part {}; 5],
   confident: Side? = none,
-  accused: List<Suspect> = [],
+  found_out: List<Suspect> = [],
+  dismissed: List<(Suspect, Habit)> = [],
   awards: [Int; 5] = [0; 5],
   minuted_rulings: List<Text> = [],
 }
@@ -83,11 +84,20 @@ pub fn Model.hear(edit self, floor: Int, said: Side, bid: Int) {
   if bid >= 4 { @confident = said }
 }
 
-// Returns the reply.
-pub fn Model.accuse(edit self, suspect: Suspect, habit: Habit) -> Text {
+// Returns the reply. `bid` is the player's in the coming jolt, if they've made it.
+pub fn Model.accuse(edit self, suspect: Suspect, habit: Habit, bid: Bid?) -> Text {
   pair = @pair else panic("nobody is accused in an ordinary meeting")
-  if @accused.has(suspect) {
-    return "The {suspect} floor has been accused once, and that is enough."
+  if @found_out.has(suspect) {
+    return "The {suspect} floor has been found out, and that is enough."
+  }
+
+  if @dismissed.has((suspect, habit)) {
+    return "It is already minuted that the {suspect} floor is not {habit}."
+  }
+
+  worst_losses = (bid else 5) + 2 + 7 * (11 - @jolts.size)
+  if @tiles(2) - 8 - worst_losses < 0 {
+    return "You cannot spare 8 tiles for a fine, with the earthquake still to pay for."
   }
 
   (floor, truth) = if suspect is :second { (1, pair.second) } else { (3, pair.fourth) }
@@ -98,7 +108,7 @@ pub fn Model.accuse(edit self, suspect: Suspect, habit: Habit) -> Text {
     else => "Upheld. The {suspect} floor is {habit}, and pays you {award} tiles."
   }
 
-  @accused.push(suspect)
+  if habit == truth { @found_out.push(suspect) } else { @dismissed.push((suspect, habit)) }
   @awards[2] += award
   @awards[floor] -= award
   @minuted_rulings.push("Jolt {@jolts.size + 1}: {reply}")
