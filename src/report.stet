@@ -46,8 +46,9 @@ fn rules_on_habits(is_rebuilt: Bool) -> Text {
     and fourth have been rebuilt. They talk as they always did, but each leans by
     a different one of these:
     {Habit.all.map(habit => "  {habit.name.pad_end(10)}{habit.summary}").join("\n")}
-    You may accuse each once, as in "accuse second wary". If you are right, it
-    pays you a tile for each jolt still to come. If you are wrong, you pay it {fine}.
+    You may accuse either, as in "accuse second wary". If you are right, it pays
+    you a tile for each jolt still to come. If you are wrong, you pay it {fine}, and
+    may try another habit.
     """
 }
 

@@ -61,8 +61,9 @@ test "the rules of a rebuilt meeting list the six habits, and the stakes of an a
       nervous   Leans away from the last jolt's crowd. At first, keeps its word.
       wary      Avoids you. Expects a lie only if you lied in the last jolt.
       clinging  Follows you. Expects a lie only if you lied in most jolts so far.
-    You may accuse each once, as in "accuse second wary". If you are right, it
-    pays you a tile for each jolt still to come. If you are wrong, you pay it 8.
+    You may accuse either, as in "accuse second wary". If you are right, it pays
+    you a tile for each jolt still to come. If you are wrong, you pay it 8, and
+    may try another habit.
     """
   expect rules(is_rebuilt: false).contains(usual)
   expect rules(is_rebuilt: true) == rules(is_rebuilt: false).replace(usual, instead)
