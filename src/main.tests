@@ -440,6 +440,132 @@ test "two good accusations can win the meeting" with scenarios {
   })
 }
 
+// Returns each of these words on a line of its own.
+fn typing(moves: Str) -> Text { moves.replace(" ", "\n") + "\n" }
+
+test "a floor can be found out two jolts after a dismissal" with scenarios {
+  input = typing("l5 r r2 r")
+    + "accuse second wary\n"
+    + typing("r1 r l1 l")
+    + "accuse second nervous\nl1\naccuse second counting\nminutes\nl\nquit\n"
+  with_game(() => {
+    output = transcript(input, 11, "--rebuilt")
+    expect answers(output) == [
+      "Dismissed. The second floor is not wary, and you pay it 8 tiles.",
+      "Upheld. The second floor is nervous, and pays you 8 tiles.",
+      "The second floor has been found out, and that is enough.",
+    ]
+    expect output.contains("""
+      Tiles | 106        | 95         | 102        | 91         | 106        |
+      Jolt 3: Dismissed. The second floor is not wary, and you pay it 8 tiles.
+      Jolt 5: Upheld. The second floor is nervous, and pays you 8 tiles.
+      "L4! R* -5": said left
+      """)
+  })
+}
+
+test "a dismissed habit isn't heard again, but for the other floor" with scenarios {
+  input = typing("l1 l l1 l r1 r l1 l")
+    + "accuse fourth loud\naccuse fourth loud\nl2\nACCUSE  fourth floor Loud\naccuse second loud\n"
+    + "accuse fourth shy\naccuse fourth nails\nminutes\nquit\n"
+  with_game(() => {
+    output = transcript(input, 3, "--habits nervous,counting")
+    expect answers(output) == [
+      "Dismissed. The fourth floor is not loud, and you pay it 8 tiles.",
+      "It is already minuted that the fourth floor is not loud.",
+      "It is already minuted that the fourth floor is not loud.",
+      "Dismissed. The second floor is not loud, and you pay it 8 tiles.",
+      "Accuse the second or the fourth of a listed habit, as in \"accuse second wary\".",
+      "There is a long silence. The pillar writes nothing down.",
+    ]
+    expect output.contains("""
+      Tiles | 108        | 95         | 94         | 101        | 102        |
+      Jolt 5: Dismissed. The fourth floor is not loud, and you pay it 8 tiles.
+      Jolt 5: Dismissed. The second floor is not loud, and you pay it 8 tiles.
+      "L4! R* -5": said left
+      """)
+  })
+}
+
+test "a floor that's been found out can't be accused of anything more" with scenarios {
+  input = typing("l1 l r1 r l2 l r1 l l1 l")
+    + "accuse second clinging\naccuse second wary\n"
+    + "accuse second wary\naccuse second clinging\naccuse second loud\n"
+    + "r1\naccuse fourth wary\naccuse fourth contrary\nm\n"
+  enough = "The second floor has been found out, and that is enough."
+  with_game(() => {
+    output = transcript(input, 6, "--habits wary,contrary")
+    expect answers(output) == [
+      "Dismissed. The second floor is not clinging, and you pay it 8 tiles.",
+      "Upheld. The second floor is wary, and pays you 7 tiles.",
+      enough,
+      enough,
+      enough,
+      "Dismissed. The fourth floor is not wary, and you pay it 8 tiles.",
+      "Upheld. The fourth floor is contrary, and pays you 7 tiles.",
+    ]
+    expect output.contains("Tiles | 84         | 79         | 134        | 96         | 107   ")
+  })
+}
+
+test "the minutes list every ruling in order, and the verdict counts them all" with scenarios {
+  input = typing("l3 l r4 l l1 l r5 r l2 r r2 l")
+    + "accuse second wary\n"
+    + typing("r2 l r3 l")
+    + "accuse fourth nervous\naccuse second loud\n"
+    + typing("l3 r r1 r r5 l l2")
+    + "accuse fourth counting\nm\nr\n"
+  with_game(() => {
+    output = transcript(input, 6, "--habits loud,counting")
+    expect output.contains("""
+      Tiles | 93         | 112        | 87         | 106        | 102        |
+      Jolt 7: Dismissed. The second floor is not wary, and you pay it 8 tiles.
+      Jolt 9: Dismissed. The fourth floor is not nervous, and you pay it 8 tiles.
+      Jolt 9: Upheld. The second floor is loud, and pays you 4 tiles.
+      Jolt 12: Upheld. The fourth floor is counting, and pays you 1 tile.
+      "L4! R* -5": said left
+      """)
+    expect output.contains("  1. Fourth floor  111\n  2. Second floor  109\n")
+    expect output.contains("\nThe meeting goes to the fourth floor.")
+  })
+}
+
+test "all six habits can be tried at one question" with scenarios {
+  wrong = ["loud", "contrary", "nervous", "wary", "clinging"]
+  input = typing("l3 l r4 l l1 l r5 r l2 r r2 l r2 l r3 l l3 r r1 r")
+    + wrong.map(habit => "accuse fourth {habit}\n").join("")
+    + "accuse fourth counting\n"
+    + typing("m r5 l l2 r")
+  with_game(() => {
+    output = transcript(input, 6, "--habits loud,counting")
+    var expected =
+      wrong.map(habit => "Dismissed. The fourth floor is not {habit}, and you pay it 8 tiles.")
+    expected.push("Upheld. The fourth floor is counting, and pays you 2 tiles.")
+    expect answers(output) == expected
+    expect output.contains("Tiles | 96         | 114        | 54         | 131        | 105   ")
+    expect output.contains("  5. You            58\n")
+  })
+}
+
+// These jolts cost 72 tiles, so four fines would leave the player owing 4.
+test "a fine that could leave you in debt isn't risked, even if you're right" with scenarios {
+  input = "accuse second wary\naccuse second nervous\naccuse second clinging\n"
+    + "accuse second contrary\naccuse second loud\n"
+    + typing("l5 r").repeat(12)
+  refusal = "You cannot spare 8 tiles for a fine, with the earthquake still to pay for."
+  with_game(() => {
+    output = transcript(input, 10, "--habits loud,counting")
+    expect answers(output) == [
+      "Dismissed. The second floor is not wary, and you pay it 8 tiles.",
+      "Dismissed. The second floor is not nervous, and you pay it 8 tiles.",
+      refusal,
+      refusal,
+      refusal,
+    ]
+    expect output.contains("  5. You            12\n")
+  })
+}
+
 test "a bad accusation is shown an example, and uses up nothing" with scenarios {
   input = "accuse\naccuse top loud\naccuse second shy\naccuse second loud twice\naccuse second nails\nl1\naccuse second loud\naccuse second shy\nquit\n"
   example = "Accuse the second or the fourth of a listed habit, as in \"accuse second wary\"."
