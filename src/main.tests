@@ -336,6 +336,31 @@ test "any whole rebuilt game agrees with the model" (
   })
 }
 
+// A few generated accusations seldom repeat a habit or exhaust the player's tiles. These do both.
+test "a player who's wrong at every question agrees with the model, and never owes tiles" (
+  seed: Int,
+  pair: Pair,
+  moves: [Move; 12],
+) with scenarios {
+  var charges = List<Charge>()
+  for jolt in 1..=12 {
+    for suspect in rebuilt.Suspect.all {
+      for habit in rebuilt.Habit.all.filter(habit => habit != pair.habit_of(suspect)) {
+        charges.extend([false, true].map(is_at_lean => Charge { jolt, is_at_lean, suspect, habit }))
+      }
+    }
+  }
+
+  with_game(() => {
+    output = transcript(input_for(moves, charges), seed, habits_option(pair))
+    audit_game(output, moves, pair, charges)
+    expect not output.contains("(-") and not output.contains("| -")
+
+    fines = answers(output).filter(answer => answer.starts_with("Dismissed."))
+    expect fines.size >= 2 and Set.of(fines).size == fines.size
+  })
+}
+
 test "any rebuilt game that's left early agrees with the model" (
   seed: Int,
   pair: Pair,
