@@ -164,3 +164,10 @@ pub proof fn nobody_peeks(meeting: Meeting, pair: Pair, floor: Floor) {
 
   claim leans(meeting, pair, :left)[Int(floor)] == leans(meeting, pair, :right)[Int(floor)]
 }
+
+// An accusation changes only the tiles and the rulings, and no lean depends on those.
+pub proof fn no_ruling_changes_a_lean(one: Meeting, other: Meeting, pair: Pair, yours: Side) {
+  require one.all_have_spoken() and one.speeches == other.speeches and one.jolts == other.jolts
+
+  claim leans(one, pair, yours) == leans(other, pair, yours)
+}

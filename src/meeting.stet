@@ -32,6 +32,9 @@ fn is_found_out(rulings: [Ruling], suspect: Suspect) -> Bool {
   rulings.any(ruling => ruling.is_upheld and ruling.accusation.suspect == suspect)
 }
 
+// Returns the position of the player's speech about this jolt, among all of the meeting's speeches.
+spec fn your_turn(jolt_index: Int) -> Int { 5 * jolt_index + (7 - jolt_index % 5) % 5 }
+
 // Returns the most that a floor could still be made to pay, once this many jolts are settled. Fines
 // aren't counted, since an accusation is only heard if its fine can be spared.
 spec fn at_risk(speeches: [Speech], settled: Int, rulings: [Ruling], floor: Floor) -> Int {
@@ -41,8 +44,7 @@ spec fn at_risk(speeches: [Speech], settled: Int, rulings: [Ruling], floor: Floo
     :second => in_jolts + if is_found_out(rulings, :second) { 0 } else { 12 }
     :fourth => in_jolts + if is_found_out(rulings, :fourth) { 0 } else { 12 }
     :third => {
-      your_turn = 5 * settled + (2 - settled).floor_mod(5)
-      yours = speeches.get(your_turn) else return in_jolts
+      yours = speeches.get(your_turn(settled)) else return in_jolts
       in_jolts - 7 + (yours.said.bid + 2)
     }
   }
@@ -62,7 +64,9 @@ pub type Meeting {
   claim every floor: Floor {
     @tiles[Int(floor)] >= at_risk(@speeches, @jolts.size, @rulings, floor)
   }
-  claim every held in @tiles { held >= 0 }
+  claim every floor: Floor { @tiles[Int(floor)] >= 0 }
+  // You've lost at most 7 tiles for each jolt, and 8 for each dismissal.
+  claim @tiles[2] >= 100 - 7 * @jolts.size - 8 * @rulings.count(ruling => not ruling.is_upheld)
   claim @jolts.size <= jolt_count
   claim 5 * @jolts.size <= @speeches.size <= 5 * @jolts.size + 5
   // A floor's tiles are accounted for by its own gains and losses.
@@ -150,11 +154,26 @@ pub fn Meeting.shake(edit self, leans: Leans) -> Jolt {
 
   jolt = Jolt { said: @announcements(), leans }
   proof stakes.tiles_only_change_hands(jolt)
-  prove every floor: Floor { jolt.gain(floor) >= -max_loss } by {
+  prove every floor: Floor { jolt.gain(floor) >= -jolt.said[Int(floor)].bid - 2 } by {
     stakes.the_crowd_pays(jolt, floor)
   }
 
+  prove @speeches[your_turn(@jolts.size)].floor == :third
+  prove @debate()[your_turn(@jolts.size) - 5 * @jolts.size] == @speeches[your_turn(@jolts.size)]
+  prove jolt.said[2] == @speeches[your_turn(@jolts.size)].said
+  prove every floor: Floor {
+    @tiles[Int(floor)] - jolt.said[Int(floor)].bid - 2
+      >= at_risk(@speeches, @jolts.size + 1, @rulings, floor)
+  } by {
+    cases floor
+  }
+
+  prove every floor: Floor {
+    7 * (11 - @jolts.size) <= @tiles[Int(floor)] - jolt.said[Int(floor)].bid - 2
+  }
+
   @tiles = by_floor(floor => @tiles[Int(floor)] + jolt.gain(floor))
+  prove @tiles.sum() == (old @tiles).sum() + stakes.total_gain(jolt)
   @jolts.push(jolt)
   jolt
 }
@@ -200,6 +219,11 @@ pub fn Meeting.rule_on(edit self, accusation: Accusation, is_upheld: Bool) -> An
     result is :cannot_spare_fine
   } else {
     result is :ruled(_)
+  }
+
+  // The meeting's first two fines can always be spared.
+  claim if result is :cannot_spare_fine {
+    (old @rulings).count(earlier => not earlier.is_upheld) >= 2
   }
 
   if is_found_out(@rulings, accusation.suspect) { return :already_found_out }
