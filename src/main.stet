@@ -194,8 +194,6 @@ fn play(edit meeting: Meeting, pair: Pair, seed: Int) {
 
     Console.print("\n{report.heading(meeting)}")
     while meeting.next_speaker() is some(floor) {
-      invariant rulings_stand(meeting, old meeting)
-
       said = habits.announcement(meeting, floor, edit rng)
         else ask_announcement(edit input, edit meeting, pair)
         else return

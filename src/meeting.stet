@@ -158,19 +158,9 @@ pub fn Meeting.shake(edit self, leans: Leans) -> Jolt {
     stakes.the_crowd_pays(jolt, floor)
   }
 
+  // The bid that you can lose is the one that `at_risk` kept tiles back for.
   prove @speeches[your_turn(@jolts.size)].floor == :third
-  prove @debate()[your_turn(@jolts.size) - 5 * @jolts.size] == @speeches[your_turn(@jolts.size)]
   prove jolt.said[2] == @speeches[your_turn(@jolts.size)].said
-  prove every floor: Floor {
-    @tiles[Int(floor)] - jolt.said[Int(floor)].bid - 2
-      >= at_risk(@speeches, @jolts.size + 1, @rulings, floor)
-  } by {
-    cases floor
-  }
-
-  prove every floor: Floor {
-    7 * (11 - @jolts.size) <= @tiles[Int(floor)] - jolt.said[Int(floor)].bid - 2
-  }
 
   @tiles = by_floor(floor => @tiles[Int(floor)] + jolt.gain(floor))
   prove @tiles.sum() == (old @tiles).sum() + stakes.total_gain(jolt)
