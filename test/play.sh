@@ -61,6 +61,19 @@ expect_count 1 'Accuse the second or the fourth'
 expect_count 1 'the second floor was wary, and the fourth nervous.'
 expect_ending
 
+# However often an accusation is repeated, it's paid for once at most.
+{
+  for charge in 'second loud' 'fourth loud' 'second wary'; do yes "accuse $charge" | head -n 100000; done
+  head -n 22 moves
+  yes 'accuse second wary' | head -n 100000
+} | "$PROGRAM" --seed 11 --habits wary,nervous > out
+expect_count 2 'Dismissed.'
+expect_count 199998 'It is already minuted'
+expect_count 100000 'You cannot spare 8 tiles'
+expect_count 1 'Upheld.'
+expect_count 99999 'has been found out'
+expect_ending
+
 # A rebuilt meeting's number replays it, habits and all.
 "$PROGRAM" --rebuilt < moves > out
 expect_count 1 'The carpenter owns up'
