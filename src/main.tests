@@ -393,7 +393,10 @@ test "any rebuilt game that's left early agrees with the model" (
 
 // Returns the lines that answer accusations, in order.
 fn answers(output: Str) -> List<Text> {
-  starts = ["Upheld.", "Dismissed.", "It is already", "You cannot", "Accuse ", "There is a long"]
+  starts = [
+    "Upheld.", "Dismissed.", "It is already", "You cannot", "You have ", "Accuse ",
+    "There is a long",
+  ]
   output.lines().filter_map(line => {
     is_answer = starts.any(start => line.starts_with(start)) or line.contains("been found out")
     if is_answer { copy line } else { none }
@@ -572,22 +575,74 @@ test "all six habits can be tried at one question" with scenarios {
   })
 }
 
+const refusal = "You cannot spare 8 tiles for a fine, with the earthquake still to pay for."
+
 // These jolts cost 72 tiles, so four fines would leave the player owing 4.
 test "a fine that could leave you in debt isn't risked, even if you're right" with scenarios {
   input = "accuse second wary\naccuse second nervous\naccuse second clinging\n"
     + "accuse second contrary\naccuse second loud\n"
     + typing("l5 r").repeat(12)
-  refusal = "You cannot spare 8 tiles for a fine, with the earthquake still to pay for."
+  need = "You have 84 tiles, and would need 92. Fewer will do after this jolt."
   with_game(() => {
     output = transcript(input, 10, "--habits loud,counting")
     expect answers(output) == [
       "Dismissed. The second floor is not wary, and you pay it 8 tiles.",
       "Dismissed. The second floor is not nervous, and you pay it 8 tiles.",
       refusal,
+      need,
       refusal,
+      need,
       refusal,
+      need,
     ]
     expect output.contains("  5. You            12\n")
+  })
+}
+
+// Returns the line that follows each refusal for want of tiles.
+fn needs(output: Str) -> List<Text> {
+  output.split_text("\n{refusal}\n")[1..].map(rest => copy rest.cut('\n').0)
+}
+
+const two_fines = "accuse second loud\naccuse fourth loud\n"
+
+test "a refusal says how many tiles are needed, and that waiting helps" with scenarios {
+  input = two_fines + "accuse second wary\nl5\nl\n".repeat(6) + "minutes\nhelp\nquit\n"
+  with_game(() => {
+    output = transcript(input, 169, "--habits wary,nervous")
+    expect needs(output) == [
+      "You have 84 tiles, and would need 92. Fewer will do after this jolt.",
+      "You have 77 tiles, and would need 85. Fewer will do after this jolt.",
+      "You have 71 tiles, and would need 78. Fewer will do after this jolt.",
+      "You have 65 tiles, and would need 71. Fewer will do after this jolt.",
+      "You have 60 tiles, and would need 64. Fewer will do after this jolt.",
+    ]
+    expect output.contains("Jolt 6: Upheld. The second floor is wary, and pays you 7 tiles.")
+    expect output.count("After two fines, you are heard only while") == 2
+  })
+}
+
+test "the tiles that are needed allow for your bid, whether you're right or wrong" with scenarios {
+  input = two_fines
+    + "accuse second counting\naccuse second loud\nl1\naccuse second wary\n"
+    + "accuse second counting\nr\naccuse second wary\nm\nquit\n"
+  with_game(() => {
+    expect needs(transcript(input, 169, "--habits wary,nervous")) == [
+      "You have 84 tiles, and would need 92. Fewer will do after this jolt.",
+      "You have 84 tiles, and would need 88. Fewer will do after this jolt.",
+      "You have 84 tiles, and would need 88. Fewer will do after this jolt.",
+      "You have 81 tiles, and would need 85. Fewer will do after this jolt.",
+    ]
+  })
+}
+
+test "a refusal in the last jolt doesn't suggest waiting" with scenarios {
+  input = "accuse second wary\naccuse second nervous\n"
+    + typing("l5 r").repeat(11)
+    + "accuse second contrary\naccuse second loud\nl1\naccuse second loud\nr\n"
+  with_game(() => {
+    expect needs(transcript(input, 10, "--habits loud,counting"))
+      == ["You have 10 tiles, and would need 15.", "You have 10 tiles, and would need 11."]
   })
 }
 

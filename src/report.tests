@@ -63,7 +63,8 @@ test "the rules of a rebuilt meeting list the six habits, and the stakes of an a
       clinging  Follows you. Expects a lie only if you lied in most jolts so far.
     You may accuse either, as in "accuse second wary". If you are right, it pays
     you a tile for each jolt still to come. If you are wrong, you pay it 8, and
-    may try another habit.
+    may try another habit. After two fines, you are heard only while you could
+    pay another and still afford to lose every jolt that is left.
     """
   expect rules(is_rebuilt: false).contains(usual)
   expect rules(is_rebuilt: true) == rules(is_rebuilt: false).replace(usual, instead)
