@@ -336,12 +336,7 @@ test "any whole rebuilt game agrees with the model" (
   })
 }
 
-// A few generated accusations seldom repeat a habit or exhaust the player's tiles. These do both.
-test "a player who's wrong at every question agrees with the model, and never owes tiles" (
-  seed: Int,
-  pair: Pair,
-  moves: [Move; 12],
-) with scenarios {
+fn every_wrong_charge(pair: Pair) -> List<Charge> {
   var charges = List<Charge>()
   for jolt in 1..=12 {
     for suspect in rebuilt.Suspect.all {
@@ -351,6 +346,16 @@ test "a player who's wrong at every question agrees with the model, and never ow
     }
   }
 
+  charges
+}
+
+// A few generated accusations seldom repeat a habit or exhaust the player's tiles. These do both.
+test "a player who's wrong at every question agrees with the model, and never owes tiles" (
+  seed: Int,
+  pair: Pair,
+  moves: [Move; 12],
+) with scenarios {
+  charges = every_wrong_charge(pair)
   with_game(() => {
     output = transcript(input_for(moves, charges), seed, habits_option(pair))
     audit_game(output, moves, pair, charges)
@@ -358,6 +363,27 @@ test "a player who's wrong at every question agrees with the model, and never ow
 
     fines = answers(output).filter(answer => answer.starts_with("Dismissed."))
     expect fines.size >= 2 and Set.of(fines).size == fines.size
+  })
+}
+
+// The true accusations come last at each question, when the fines have taken what can be spared.
+test "a player who's right but short of tiles is told what the model needs" (
+  seed: Int,
+  pair: Pair,
+  moves: [Move; 12],
+) with scenarios {
+  var charges = every_wrong_charge(pair)
+  for jolt in 1..=12 {
+    for suspect in rebuilt.Suspect.all {
+      habit = pair.habit_of(suspect)
+      charges.extend([false, true].map(is_at_lean => Charge { jolt, is_at_lean, suspect, habit }))
+    }
+  }
+
+  with_game(() => {
+    output = transcript(input_for(moves, charges), seed, habits_option(pair))
+    audit_game(output, moves, pair, charges)
+    expect not needs(output).is_empty()
   })
 }
 

@@ -84,6 +84,24 @@ pub fn Model.hear(edit self, floor: Int, said: Side, bid: Int) {
   if bid >= 4 { @confident = said }
 }
 
+fn is_heard(tiles: Int, settled: Int, bid: Bid?) -> Bool {
+  worst_losses = (bid else 5) + 2 + 7 * (11 - settled)
+  tiles - 8 - worst_losses >= 0
+}
+
+// Finds the tiles that are needed by trying each number, and says that fewer will do if they would.
+fn Model.refusal(self, bid: Bid?) -> Text {
+  var needed = 0
+  while not is_heard(needed, @jolts.size, bid) { needed += 1 }
+
+  waiting_helps = @jolts.size + 1 < 12 and is_heard(needed - 1, @jolts.size + 1, none)
+  advice = if waiting_helps { " Fewer will do after this jolt." } else { "" }
+  """
+    You cannot spare 8 tiles for a fine, with the earthquake still to pay for.
+    You have {@tiles(2).with_noun("tile", "tiles")}, and would need {needed}.{advice}
+    """
+}
+
 // Returns the reply. `bid` is the player's in the coming jolt, if they've made it.
 pub fn Model.accuse(edit self, suspect: Suspect, habit: Habit, bid: Bid?) -> Text {
   pair = @pair else panic("nobody is accused in an ordinary meeting")
@@ -95,10 +113,7 @@ pub fn Model.accuse(edit self, suspect: Suspect, habit: Habit, bid: Bid?) -> Tex
     return "It is already minuted that the {suspect} floor is not {habit}."
   }
 
-  worst_losses = (bid else 5) + 2 + 7 * (11 - @jolts.size)
-  if @tiles(2) - 8 - worst_losses < 0 {
-    return "You cannot spare 8 tiles for a fine, with the earthquake still to pay for."
-  }
+  if not is_heard(@tiles(2), @jolts.size, bid) { return @refusal(bid) }
 
   (floor, truth) = if suspect is :second { (1, pair.second) } else { (3, pair.fourth) }
   award = if habit == truth { 12 - @jolts.size } else { -8 }
