@@ -1,7 +1,7 @@
 # Notes
 
 ## Open questions about the spec
-- **What should happen when I can't afford another fine?** The ticket lets me accuse until I'm upheld, which allows ten fines, or 80 tiles, and the jolts can cost 84 more. That breaks rule 1: with `--seed 10 --habits loud,counting`, four fines and then `l5`, `r` in every jolt would leave me with -4. Here rule 1 wins, and an accusation isn't heard unless I can spare its fine, as set out below. So in the first jolt, two dismissals stop me from accusing until later. To hear them all, the game would need a rule for a player who runs out of tiles.
+None.
 
 ## Rules that must always hold
 These hold in a rebuilt meeting too, accusations included.
@@ -20,6 +20,7 @@ These hold in a rebuilt meeting too, accusations included.
 13. A floor pays for being found out once at most.
 14. I never pay twice for accusing the same floor of the same habit.
 15. No accusation changes anybody's speech or lean.
+16. The figure that a refusal says I need is exact: with that many tiles I'd be heard, and with one fewer I wouldn't. It never depends on whether I'm right.
 
 ## Other rules that a player would notice
 The first four give the habits away.
@@ -53,7 +54,7 @@ In a rebuilt meeting:
   - **clinging** leans where it expects me. It expects a lie if I lied in more than half of the settled jolts, and otherwise the truth.
 - With `--rebuilt`, the meeting's number picks the pair. All 30 are about equally common, and follow no pattern.
 - `--habits` names the pair, with or without `--rebuilt`. It takes two different names in small letters, with a comma and no space between. Any other value is an error that names `--habits`, with exit code 2 and no meeting.
-- The rules list the six habits, and the two floors have hints that fit any of them.
+- The rules list the six habits, and warn of the limit on accusing after two fines. The two floors have hints that fit any of them.
 - An accusation is `accuse`, `second` or `fourth`, an optional `floor` and a habit, in any case, with any spaces between. It can be made at either question, which is then asked again.
 - If it's upheld, that floor pays me a tile for each jolt not yet settled, from 12 down to 1. If it's dismissed, I pay that floor 8, and am not told its habit.
 - Those tiles move at once, and stay moved if I leave. They count in every total, place and verdict, but in no jolt's gains.
@@ -62,6 +63,7 @@ In a rebuilt meeting:
   - That floor's habit has been upheld: "The second floor has been found out, and that is enough."
   - That habit has been dismissed for that floor: "It is already minuted that the fourth floor is not loud."
   - A fine would leave me less than the unsettled jolts could cost: "You cannot spare 8 tiles for a fine, with the earthquake still to pay for." A jolt could cost 7, or my bid and 2 once I've announced. A true accusation is refused too, or the refusal would give the habit away. I can always spare the meeting's first two fines, and can try again once I have the tiles.
+- That last refusal has a second line, such as "You have 84 tiles, and would need 92. Fewer will do after this jolt." The second figure is the fewest tiles with which I'd be heard at this very question. In the twelfth jolt, the last sentence is left out.
 - Any other line whose first word is `accuse` is shown an example, and uses up nothing. A word ends at anything but a letter, so that includes `accuse: second wary`. The silence about nails comes first. In an ordinary meeting, `accuse` isn't understood.
 - The minutes list the rulings in order, under the tiles.
 - After twelve jolts, the carpenter names both habits. An adjourned meeting keeps them secret.

@@ -8,7 +8,7 @@ import ./commands { Command }
 import ./ending
 import ./floors { Announcement, Side }
 import ./habits
-import ./meeting { Meeting, Speech, fine }
+import ./meeting { Meeting, Speech }
 import ./minutes
 import ./rebuilt { Accusation, Pair }
 import ./remarks { Remarks }
@@ -119,8 +119,7 @@ fn accuse(edit meeting: Meeting, pair: Pair, accusation: Accusation) {
     :ruled(ruling) => report.ruling_line(ruling)
     :already_found_out => "The {suspect} floor has been found out, and that is enough."
     :already_dismissed => "It is already minuted that the {suspect} floor is not {habit}."
-    :cannot_spare_fine =>
-      "You cannot spare {fine} tiles for a fine, with the earthquake still to pay for."
+    :cannot_spare_fine(needed) => report.want_of_tiles(meeting, needed)
   })
 }
 

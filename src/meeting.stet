@@ -26,7 +26,11 @@ fn Ruling.gain(self, floor: Floor) -> Int {
 }
 
 // An accusation gets a ruling, or is refused for one of three reasons.
-pub type Answer = ruled(Ruling) | already_found_out | already_dismissed | cannot_spare_fine
+pub type Answer =
+  | ruled(Ruling)
+  | already_found_out
+  | already_dismissed
+  | cannot_spare_fine(needed: Int)  // The fewest tiles with which it would have been heard.
 
 fn is_found_out(rulings: [Ruling], suspect: Suspect) -> Bool {
   rulings.any(ruling => ruling.is_upheld and ruling.accusation.suspect == suspect)
@@ -168,11 +172,11 @@ pub fn Meeting.shake(edit self, leans: Leans) -> Jolt {
   jolt
 }
 
-// Returns the tiles that the player would have left after losing all that the unsettled jolts could
-// cost. The coming one costs less if they've already made a low bid on it.
-fn Meeting.spare_tiles(self) -> Int {
+// Returns the tiles that would pay a fine, and all that the unsettled jolts could cost the player.
+// The coming one costs less if they've already made a low bid on it.
+fn Meeting.tiles_to_be_heard(self) -> Int {
   bid = @debate().first_where(speech => speech.floor is :third)?.said.bid else max_bid
-  @tiles[Int(Floor.third)] - max_loss * (jolt_count - @jolts.size) + (max_bid - bid)
+  fine + max_loss * (jolt_count - @jolts.size) - (max_bid - bid)
 }
 
 // Records the ruling and moves the tiles, unless the accusation is refused.
@@ -206,19 +210,21 @@ pub fn Meeting.rule_on(edit self, accusation: Accusation, is_upheld: Bool) -> An
   } else if was_dismissed {
     result is :already_dismissed
   } else if could_run_short {
-    result is :cannot_spare_fine
+    result is :cannot_spare_fine(_)
   } else {
     result is :ruled(_)
   }
 
   // The meeting's first two fines can always be spared.
-  claim if result is :cannot_spare_fine {
+  claim if result is :cannot_spare_fine(_) {
     (old @rulings).count(earlier => not earlier.is_upheld) >= 2
   }
 
   if is_found_out(@rulings, accusation.suspect) { return :already_found_out }
   if @rulings.any(earlier => earlier.accusation == accusation) { return :already_dismissed }
-  if @spare_tiles() < fine { return :cannot_spare_fine }
+
+  needed = @tiles_to_be_heard()
+  if @tiles[Int(Floor.third)] < needed { return :cannot_spare_fine(needed) }
 
   ruling = Ruling { accusation, is_upheld, jolt_index: JoltIndex(@jolts.size) }
   @tiles = by_floor(floor => @tiles[Int(floor)] + ruling.gain(floor))

@@ -64,7 +64,7 @@ test "right or wrong, an accusation waits until its fine can be spared" {
   habit: Habit = each(:wary, :nervous)
   var meeting = Meeting.new(is_rebuilt: true)
   for suspect in Suspect.all { _ = meeting.accuse(suspect, :loud) }
-  expect meeting.accuse(:second, habit) is :cannot_spare_fine
+  expect meeting.accuse(:second, habit) == :cannot_spare_fine(92)
   expect meeting.accuse(:second, :loud) is :already_dismissed
   expect meeting.tiles == [100, 108, 84, 108, 100] and meeting.rulings.size == 2
 
@@ -78,7 +78,7 @@ test "a lower bid can spare the last tile of a fine" {
   for suspect in Suspect.all { _ = meeting.accuse(suspect, :loud) }
   meeting.play(jolt_of("L1 L1 L1 L1 L1", "LLLLL"))
   meeting.hear(announcement_of("L1"))
-  expect meeting.accuse(:second, :nervous) is :cannot_spare_fine
+  expect meeting.accuse(:second, :nervous) == :cannot_spare_fine(85)
 
   for said in [word, "L1", "L1", "L1"] { meeting.hear(announcement_of(said)) }
   expect meeting.accuse(:second, :nervous).payment() == payment

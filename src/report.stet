@@ -48,7 +48,8 @@ fn rules_on_habits(is_rebuilt: Bool) -> Text {
     {Habit.all.map(habit => "  {habit.name.pad_end(10)}{habit.summary}").join("\n")}
     You may accuse either, as in "accuse second wary". If you are right, it pays
     you a tile for each jolt still to come. If you are wrong, you pay it {fine}, and
-    may try another habit.
+    may try another habit. After two fines, you are heard only while you could
+    pay another and still afford to lose every jolt that is left.
     """
 }
 
@@ -94,6 +95,16 @@ pub fn ruling_line(ruling: Ruling) -> Text {
   } else {
     "Dismissed. The {suspect} floor is not {habit}, and you pay it {tiles}."
   }
+}
+
+// Refuses an accusation that would have been heard if the player had `needed` tiles.
+pub fn want_of_tiles(meeting: Meeting, needed: Int) -> Text {
+  is_last_jolt = meeting.jolts.size == jolt_count - 1
+  advice = if is_last_jolt { "" } else { " Fewer will do after this jolt." }
+  """
+    You cannot spare {fine} tiles for a fine, with the earthquake still to pay for.
+    You have {meeting.tiles[Int(Floor.third)]} tiles, and would need {needed}.{advice}
+    """
 }
 
 fn caption(jolt: Jolt, floor: Floor, tiles: Int) -> Text {
