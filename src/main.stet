@@ -63,6 +63,13 @@ claim before Meeting.rule_on(_, accusation, is_upheld) {
         == if accusation.suspect is :second { chosen.second } else { chosen.fourth })
 }
 
+// A refusal is written from the figure that has just been worked out, and the meeting as it stands.
+claim before report.want_of_tiles(seen, needed) {
+  last Meeting.rule_on(state, _, _) returned :cannot_spare_fine(enough)
+    and identical(seen, state)
+    and needed == enough
+}
+
 // Every ruling still stands at the ending, even if you leave.
 claim before ending.closing(ended, _) {
   if Meeting.rule_on called {

@@ -179,6 +179,11 @@ fn Meeting.tiles_to_be_heard(self) -> Int {
   fine + max_loss * (jolt_count - @jolts.size) - (max_bid - bid)
 }
 
+// Says that a fine at this question could leave the player in debt, if they held this many tiles.
+spec fn could_run_short(meeting: Meeting, held: Int) -> Bool {
+  held - 8 < at_risk(meeting.speeches, meeting.jolts.size, meeting.rulings, :third)
+}
+
 // Records the ruling and moves the tiles, unless the accusation is refused.
 pub fn Meeting.rule_on(edit self, accusation: Accusation, is_upheld: Bool) -> Answer {
   require @is_rebuilt and not @is_over()
@@ -203,16 +208,19 @@ pub fn Meeting.rule_on(edit self, accusation: Accusation, is_upheld: Bool) -> An
   )
   spec was_dismissed =
     (old @rulings).any(earlier => not earlier.is_upheld and earlier.accusation == accusation)
-  spec could_run_short =
-    old @tiles[2] - 8 < at_risk(old @speeches, (old @jolts).size, old @rulings, :third)
   claim if was_found_out {
     result is :already_found_out
   } else if was_dismissed {
     result is :already_dismissed
-  } else if could_run_short {
+  } else if could_run_short(old self, old @tiles[2]) {
     result is :cannot_spare_fine(_)
   } else {
     result is :ruled(_)
+  }
+
+  // With the tiles that a refusal asks for you'd be heard, and with one fewer you wouldn't.
+  claim if result is :cannot_spare_fine(enough) {
+    not could_run_short(old self, enough) and could_run_short(old self, enough - 1)
   }
 
   // The meeting's first two fines can always be spared.
