@@ -1,3 +1,4 @@
+import tasks
 import ./floors { Floor }
 import ./meeting { Speech }
 import ./report
@@ -138,3 +139,22 @@ test "one subject is out of order" {
 }
 
 test "no line is too strange to read" (line: List<u8>) { _ = parse(line) }
+
+// A 50 MB line may take 300 MB, and reading it takes 100 of those. So parsing gets less than four
+// times the line's size.
+fn parse_frugally(line: Str) -> Command {
+  tasks.isolated(limits: tasks.Limits { memory: 3 * line.size }, () => parse(line))
+}
+
+const long_line_bytes = 500_000
+
+test "a long line of commas or short words takes little memory" {
+  (start, unit, command) = each(
+    ("", "a", Command.unknown),
+    ("", ",", Command.unknown),
+    ("", "\u{0}", Command.unknown),
+    ("", "1,2,", Command.unknown),
+    ("accuse", " a", Command.bad_accusation),
+  )
+  expect parse_frugally(start + unit.repeat(long_line_bytes / unit.size)) == command
+}
