@@ -146,7 +146,7 @@ fn parse_frugally(line: Str) -> Command {
   tasks.isolated(limits: tasks.Limits { memory: 3 * line.size }, () => parse(line))
 }
 
-const long_line_bytes = 500_000
+const long_line_bytes = 100_000
 
 test "a long line of commas or short words takes little memory" {
   (start, unit, command) = each(
@@ -157,4 +157,11 @@ test "a long line of commas or short words takes little memory" {
     ("accuse", " a", Command.bad_accusation),
   )
   expect parse_frugally(start + unit.repeat(long_line_bytes / unit.size)) == command
+}
+
+// However a line begins, and whatever it goes on to repeat.
+test "any long line takes little memory" (first: Char, rest: Text) {
+  start = each("", "left ", "LEFT, 3", "accuse ", "accuse second floor ")
+  unit = "{first}{rest}{each("", " ")}"
+  _ = parse_frugally(start + unit.repeat(long_line_bytes.ceil_div(unit.size)))
 }
