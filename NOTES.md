@@ -39,7 +39,7 @@ The first four give the habits away.
 - An announcement is a side, an optional comma, the bid, an optional `tile` or `tiles` (either, with any bid) and one optional `!`. They come in that order, in any case, with or without spaces between. Only the bid makes it confident, so `LEFT, 2 tiles!` is just `left 2`.
 - Such a line with a bid outside 1 to 5 gets the reply that `left 6` gets. At the lean, whatever its bid, it gets "Bidding has closed".
 - The `>` in the minutes is no part of a move, so `L4!` can be typed back, and `>L4!` is refused.
-- A line may be of any length.
+- A line may be of any length. Any 50 MB line of valid UTF-8 takes under 300 MB of memory, and gets its usual reply.
 - A line that isn't understood costs nothing, and the question is asked again. A line with a word that begins with "nail" gets only a silence.
 - The silence about nails covers only the meeting. An unknown option such as `--nails` is named in its error message, like any other.
 - Floors that finish with the same number of tiles share a place.

@@ -27,6 +27,17 @@ table word_command(word: Str) -> Command {
 
 const not_letters = ascii_set_where(byte => byte is not 'a'..='z')
 
+fn mentions_nails(line: [u8]) -> Bool {
+  for at, byte in line {
+    if byte.lower_ascii() != 'n' { continue }
+
+    begins_word = at == 0 or not_letters.has(line[at - 1].lower_ascii())
+    if begins_word and line[at..].starts_with_no_case_ascii("nail") { return true }
+  }
+
+  false
+}
+
 // Turns "3 tiles!", "3 tile" or "3!" into "3".
 fn bare_number(bid: Str) -> Str {
   quiet = bid.trim_suffix("!").trim_end()
@@ -35,7 +46,8 @@ fn bare_number(bid: Str) -> Str {
 
 // Takes "accuse second wary" or "accuse fourth floor loud".
 fn accusation_in(text: Str) -> Accusation? {
-  (suspect, habit) = match text.words().list() {
+  // A fifth word is already one too many, so the rest of a long line isn't split.
+  (suspect, habit) = match text.words_n(5) {
     ["accuse", floor, name] | ["accuse", floor, "floor", name] => (floor, name)
     else => return none
   }
@@ -45,9 +57,9 @@ fn accusation_in(text: Str) -> Accusation? {
 
 // Takes "left 3", "L3", "LEFT, 5 tiles!" or "right", in any case and with any spacing.
 pub fn parse(line: [u8]) -> Command {
-  text = line.utf8_lossy().trim().lower_ascii()
-  if text.split_in(not_letters).any(word => word.starts_with("nail")) { return :unmentionable }
+  if mentions_nails(line) { return :unmentionable }
 
+  text = line.utf8_lossy().trim().lower_ascii()
   if text[..text.find_in(not_letters) else text.size] == "accuse" {
     return :accuse(accusation_in(text) else return :bad_accusation)
   }
