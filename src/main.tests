@@ -699,6 +699,56 @@ test "an ordinary meeting doesn't understand an accusation" with scenarios {
   })
 }
 
+test "quotes, dashes and dots hide no word, at either question" with scenarios {
+  input = """
+    “nails”
+    what about…nails?
+    ¿nails?
+    left 3—nails
+    accuse—second wary
+    accuse… second wary
+    "accuse second wary"
+    snails
+    left 3
+    “Nails”
+    “accuse second wary”
+    accuse—nails
+    accused second wary
+    right
+    m
+    quit
+    """
+  plain = typing("nails nails nails nails accuse accuse accuse up l3 nails accuse nails up r m q")
+  with_game(() => {
+    output = transcript(input, 11, "--habits wary,nervous")
+    expect output == transcript(plain, 11, "--habits wary,nervous")
+    expect output.count("long silence") == 6 and output.count("Accuse the second") == 4
+  })
+}
+
+// Returns the text with a no-break space for each "~".
+fn unbreakable(text: Str) -> Text { text.replace("~", "\u{a0}") }
+
+test "no-break spaces work in a move, an accusation and a command" with scenarios {
+  input = "accuse~second wary\n~LEFT,~5~tiles!~\naccuse fourth~~floor~loud\nleft~3\nright~\n~minutes\nquit~\nl1\n"
+  with_game(() => {
+    output = transcript(unbreakable(input), 11, "--habits wary,nervous")
+    expect output == transcript(input.replace("~", " "), 11, "--habits wary,nervous")
+    expect answers(output) == [
+      "Upheld. The second floor is wary, and pays you 12 tiles.",
+      "Dismissed. The fourth floor is not loud, and you pay it 8 tiles.",
+    ]
+  })
+}
+
+test "an ordinary meeting finds the same words, and plays no move in quotes" with scenarios {
+  input = "thumb–nail\nénails\naccuse—second wary\n“left 3”\nleft~6\nleft~3\n‘nails’\nsnails\n~left\nquit\n"
+  with_game(() => {
+    expect transcript(unbreakable(input), 6)
+      == transcript(typing("nails nails up up l6 l3 nails up left quit"), 6)
+  })
+}
+
 // Returns every speech and the pillar's every remark, and then each floor's lean and gain.
 fn words_and_deeds(output: Str) -> List<Text> {
   output.lines().filter_map(line => {
