@@ -55,8 +55,26 @@ fn accusation_in(text: Str) -> Accusation? {
   Accusation { suspect: try Suspect.from_name(suspect), habit: try Habit.from_name(habit) }
 }
 
+// A word is a run of the letters A to Z, in either case, and any other byte only separates words.
+spec fn is_in_word(line: [u8], at: Int) -> Bool { line.get(at) is some('a'..='z' | 'A'..='Z') }
+
+spec fn has_nail_word(line: [u8]) -> Bool {
+  any at in 0..line.size {
+    not is_in_word(line, at - 1) and line[at..].starts_with_no_case_ascii("nail")
+  }
+}
+
+spec fn has_accuse_first(line: [u8]) -> Bool {
+  start = line.find_where(byte => byte is 'a'..='z' | 'A'..='Z') else return false
+  line[start..].starts_with_no_case_ascii("accuse") and not is_in_word(line, start + 6)
+}
+
 // Takes "left 3", "L3", "LEFT, 5 tiles!" or "right", in any case and with any spacing.
 pub fn parse(line: [u8]) -> Command {
+  claim (result is :unmentionable) == has_nail_word(line)
+  claim (result is :accuse(_) | :bad_accusation)
+    == (has_accuse_first(line) and not has_nail_word(line))
+
   if mentions_nails(line) { return :unmentionable }
 
   text = line.utf8_lossy().trim().lower_ascii()

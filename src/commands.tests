@@ -138,6 +138,49 @@ test "one subject is out of order" {
   expect parse(each("accuse second nails", "accuse second wary nail")) == :unmentionable
 }
 
+type Word = nail | nails | snails | accuse | accused | second | floor | wary | left | tiles | quit
+
+// Returns the characters that aren't letters from A to Z.
+fn marks_in(text: Str) -> Text {
+  Text.from_chars(text.char_list().filter(mark => mark is not 'a'..='z' | 'A'..='Z'))
+}
+
+test "words are found whatever marks stand around them" (opening: Text, words: List<(Word, Char)>) {
+  var line = marks_in(opening)
+  for (word, mark) in words {
+    gap = marks_in("{mark}")
+    line.add("{word}{if gap.is_empty() { "—" } else { gap }}")
+  }
+
+  command = parse(each(line, line.upper_ascii()))
+  has_nails = words.any(((word, _)) => word is :nail | :nails)
+  expect (command is :unmentionable) == has_nails
+  expect (command is :accuse(_) | :bad_accusation)
+    == (not has_nails and words.first() is some((:accuse, _)))
+}
+
+test "any gap may be made of spaces or no-break spaces" (is_no_break: [Bool; 12], stray: Text) {
+  parts = each(
+    "left|,|3|tiles|!",
+    "r|6",
+    "right",
+    "accuse|fourth|floor|wary",
+    "accuse|second",
+    "quit",
+    "?",
+    "left|3|nails",
+    "",
+    "l|3|{stray}",
+    stray,
+  )
+  var line = ""
+  for at, part in "|{parts}|".split('|').list() {
+    line.add(part + if is_no_break[at % 12] { "\u{a0}" } else { " " })
+  }
+
+  expect parse(line) == parse(line.replace("\u{a0}", " "))
+}
+
 test "no line is too strange to read" (line: List<u8>) { _ = parse(line) }
 
 // A 50 MB line may take 300 MB, and reading it takes 100 of those. So parsing gets less than four
