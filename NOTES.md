@@ -21,6 +21,8 @@ These hold in a rebuilt meeting too, accusations included.
 14. I never pay twice for accusing the same floor of the same habit.
 15. No accusation changes anybody's speech or lean.
 16. The figure that a refusal says I need is exact: with that many tiles I'd be heard, and with one fewer I wouldn't. It never depends on whether I'm right.
+17. A word that begins with "nail" gets only the silence, whatever marks stand around it.
+18. Typing no-break spaces for spaces never changes a game.
 
 ## Other rules that a player would notice
 The first four give the habits away.
@@ -64,7 +66,7 @@ In a rebuilt meeting:
   - That habit has been dismissed for that floor: "It is already minuted that the fourth floor is not loud."
   - A fine would leave me less than the unsettled jolts could cost: "You cannot spare 8 tiles for a fine, with the earthquake still to pay for." A jolt could cost 7, or my bid and 2 once I've announced. A true accusation is refused too, or the refusal would give the habit away. I can always spare the meeting's first two fines, and can try again once I have the tiles.
 - That last refusal has a second line, such as "You have 84 tiles, and would need 92. Fewer will do after this jolt." The second figure is the fewest tiles with which I'd be heard at this very question. In the twelfth jolt, the last sentence is left out.
-- Any other line whose first word is `accuse` is shown an example, and uses up nothing. A word ends at anything but a letter, so that includes `accuse: second wary`. The silence about nails comes first. In an ordinary meeting, `accuse` isn't understood.
+- Any other line whose first word is `accuse` is shown an example, and uses up nothing. That includes `accuse: second wary`, and `"accuse second wary"` with its quotes. The silence about nails comes first. In an ordinary meeting, `accuse` isn't understood.
 - The minutes list the rulings in order, under the tiles.
 - After twelve jolts, the carpenter names both habits. An adjourned meeting keeps them secret.
 - When others win, the verdict stops at "There will be other earthquakes."

@@ -25,17 +25,22 @@ table word_command(word: Str) -> Command {
   else                            => :unknown
 }
 
-const not_letters = ascii_set_where(byte => byte is not 'a'..='z')
+const no_break_space = "\u{a0}"
 
 fn mentions_nails(line: [u8]) -> Bool {
   for at, byte in line {
     if byte.lower_ascii() != 'n' { continue }
 
-    begins_word = at == 0 or not_letters.has(line[at - 1].lower_ascii())
+    begins_word = at == 0 or not line[at - 1].is_letter()
     if begins_word and line[at..].starts_with_no_case_ascii("nail") { return true }
   }
 
   false
+}
+
+fn first_word(line: [u8]) -> [u8] {
+  rest = line[(line.find_where(byte => byte.is_letter()) else line.size)..]
+  rest[..rest.find_where(byte => not byte.is_letter()) else rest.size]
 }
 
 // Turns "3 tiles!", "3 tile" or "3!" into "3".
@@ -77,8 +82,10 @@ pub fn parse(line: [u8]) -> Command {
 
   if mentions_nails(line) { return :unmentionable }
 
-  text = line.utf8_lossy().trim().lower_ascii()
-  if text[..text.find_in(not_letters) else text.size] == "accuse" {
+  var plain = line.utf8_lossy().replace(no_break_space, " ")
+  plain.lower_from(0)  // In place, since a line may be very long.
+  text = plain.trim()
+  if first_word(line).equals_no_case_ascii("accuse") {
     return :accuse(accusation_in(text) else return :bad_accusation)
   }
 
