@@ -61,6 +61,23 @@ expect_count 1 'Accuse the second or the fourth'
 expect_count 1 'the second floor was wary, and the fourth nervous.'
 expect_ending
 
+# Lines of 50 MB get their usual replies, whether they're marks, numbers or no-break spaces.
+repeated() { yes "$1" | tr -d '\n' | head -c 50000000; }
+{
+  head -c 50000000 /dev/zero
+  printf '\n'
+  repeated 1,2,
+  printf '\n'
+  repeated ,
+  printf 'nails\nleft'
+  repeated "$(printf '\302\240')"
+  printf '3\n'
+} | "$PROGRAM" > out
+expect_count 2 'cannot minute'
+expect_count 1 'long silence'
+expect_count 1 'You           left, 3 tiles'
+expect_ending
+
 # However often an accusation is repeated, it's paid for once at most.
 {
   for charge in 'second loud' 'fourth loud' 'second wary'; do yes "accuse $charge" | head -n 100000; done
@@ -70,6 +87,7 @@ expect_ending
 expect_count 2 'Dismissed.'
 expect_count 199998 'It is already minuted'
 expect_count 100000 'You cannot spare 8 tiles'
+expect_count 100000 'You have 84 tiles, and would need 92.'
 expect_count 1 'Upheld.'
 expect_count 99999 'has been found out'
 expect_ending
