@@ -162,8 +162,10 @@ pub fn Meeting.shake(edit self, leans: Leans) -> Jolt {
     stakes.the_crowd_pays(jolt, floor)
   }
 
-  // The bid that you can lose is the one that `at_risk` kept tiles back for.
+  // `at_risk` looked at your speech, and no other floor's.
   prove @speeches[your_turn(@jolts.size)].floor == :third
+
+  // So the bid that you can lose is the one that it kept tiles back for.
   prove jolt.said[2] == @speeches[your_turn(@jolts.size)].said
 
   @tiles = by_floor(floor => @tiles[Int(floor)] + jolt.gain(floor))
