@@ -3,6 +3,7 @@
 import ./floors { Bid, Side }
 import ./minutes { hints }
 import ./model { Charge, Model, Move, Parts, crowded_side, inches, pot, winners }
+import ./outputs { between, squeezed }
 import ./rebuilt { Habit, Pair }
 
 const titles = ["Ground floor", "Second floor", "You", "Fourth floor", "Top floor"]
@@ -11,14 +12,6 @@ const headings = ["Ground", "Second", "You", "Fourth", "Top"]
 const mentions = [
   "the ground floor", "the second floor", "you", "the fourth floor", "the top floor",
 ]
-
-// Takes out the padding and the line breaks.
-fn squeezed(text: Str) -> Text { text.words().list().join(" ") }
-
-fn between(text: Str, start: Str, end: Str) -> Text {
-  rest = text.cut_text(start).1 else panic("no \"{start}\" in {text}")
-  rest.cut_text(end).0
-}
 
 fn signed(gain: Int) -> Text {
   if gain > 0 { "+{gain}" } else { "{gain}" }
@@ -222,23 +215,6 @@ fn audit_ending(game: Model, printed: Str) {
       expect not prose.contains(result)
     }
   }
-}
-
-// Returns the accusations that are typed at one question.
-pub fn accusations_at(charges: [Charge], jolt: Int, is_at_lean: Bool) -> Text {
-  typed = charges.filter(charge => charge.jolt == jolt and charge.is_at_lean == is_at_lean)
-  typed.map(charge => "accuse {charge.suspect} {charge.habit}\n").join("")
-}
-
-// Returns the input that plays these moves, and reads the minutes before each lean.
-pub fn input_for(moves: [Move], charges: [Charge] = []) -> Text {
-  var input = ""
-  for index, move in moves {
-    input.add("{accusations_at(charges, index + 1, is_at_lean: false)}{move.said} {move.bid}\n")
-    input.add("{accusations_at(charges, index + 1, is_at_lean: true)}minutes\n{move.lean}\n")
-  }
-
-  input
 }
 
 // `moves` has the player's move in each jolt that was finished. A rebuilt meeting has a `pair`.

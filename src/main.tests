@@ -1,8 +1,10 @@
 // These tests run the real main on a simulated machine.
 import server/scenarios { becomes_true, run_command, start_command }
-import ./audit { accusations_at, audit_game, input_for }
+import ./audit { audit_game }
 import ./floors { Side }
+import ./inputs { accusations_at, input_for, typing }
 import ./model { Charge, Move }
+import ./outputs { answers, between, example_accusation, needs, refusal, silence }
 
 fn with_game(scene: fn()) { scenarios.run(main, autostart: false, scene) }
 
@@ -76,11 +78,7 @@ test "a mistake is explained, and costs nothing" with scenarios {
 }
 
 // Returns the line that's printed after this is typed as the first announcement.
-fn reply_to(line: Str) -> Text {
-  output = transcript("{line}\n")
-  rest = output.cut_text("1 to 5 tiles)\n").1 else panic("no question in {output}")
-  rest.cut('\n').0
-}
+fn reply_to(line: Str) -> Text { between(transcript("{line}\n"), "1 to 5 tiles)\n", "\n") }
 
 test "a move is played when it's typed as the game prints it" with scenarios {
   with_game(() => {
@@ -193,7 +191,6 @@ test "help repeats the opening's rules, at either question" with scenarios {
 
 test "nails get only a silence, at either question" with scenarios {
   with_game(() => {
-    silence = "There is a long silence. The pillar writes nothing down."
     lines = transcript("right 5 nails\nl2\nleft, with a NAIL\nr\n").lines().map(line => copy line)
     expect lines.count(line => line == silence) == 2
 
@@ -290,15 +287,12 @@ test "--habits takes nothing but two different habits" with scenarios {
   })
 }
 
-fn jolts_in(output: Str) -> Text {
-  rest = output.cut_text("--- Jolt 1 ").1 else panic("no jolts in {output}")
-  rest.cut_text("--- Afterward").0
-}
-
 test "the old two habits play the ordinary jolts" (seed: Int, moves: [Move; 12]) with scenarios {
   with_game(() => {
-    expect jolts_in(transcript(input_for(moves), seed, "--habits loud,counting"))
-      == jolts_in(transcript(input_for(moves), seed))
+    named = transcript(input_for(moves), seed, "--habits loud,counting")
+    ordinary = transcript(input_for(moves), seed)
+    expect between(named, "--- Jolt 1 ", "--- Afterward")
+      == between(ordinary, "--- Jolt 1 ", "--- Afterward")
   })
 }
 
@@ -417,18 +411,6 @@ test "any rebuilt game that's left early agrees with the model" (
   })
 }
 
-// Returns the lines that answer accusations, in order.
-fn answers(output: Str) -> List<Text> {
-  starts = [
-    "Upheld.", "Dismissed.", "It is already", "You cannot", "You have ", "Accuse ",
-    "There is a long",
-  ]
-  output.lines().filter_map(line => {
-    is_answer = starts.any(start => line.starts_with(start)) or line.contains("been found out")
-    if is_answer { copy line } else { none }
-  })
-}
-
 test "rulings move tiles at once, are minuted, and stand if you leave" with scenarios {
   input = "l2\nl\nr5\nl\naccuse second wary\nl3\nACCUSE  Fourth floor contrary\nminutes\nr\naccuse fourth nervous\naccuse second wary\nl1\nl\nminutes\nquit\n"
   with_game(() => {
@@ -455,7 +437,7 @@ test "rulings move tiles at once, are minuted, and stand if you leave" with scen
 }
 
 test "an accusation at the very last question is worth one tile" with scenarios {
-  input = "l2 r r4 r l1 r l3 r r2 r l5 l r1 l l2 l r3 r l4 r r2 l l2 ".replace(" ", "\n")
+  input = typing("l2 r r4 r l1 r l3 r r2 r l5 l r1 l l2 l r3 r l4 r r2 l l2")
     + "accuse second contrary\naccuse fourth wary\nm\nl\n"
   with_game(() => {
     output = transcript(input, 6, "--habits contrary,clinging")
@@ -482,7 +464,7 @@ test "an accusation at the very last question is worth one tile" with scenarios 
 
 test "two good accusations can win the meeting" with scenarios {
   input = "accuse fourth counting\nl3\nl\nr4\nl\naccuse second loud\n"
-    + "l1 l r5 r l2 r r2 l r2 l r3 l l3 r r1 r r5 l l2 r ".replace(" ", "\n")
+    + typing("l1 l r5 r l2 r r2 l r2 l r3 l l3 r r1 r r5 l l2 r")
   with_game(() => {
     output = transcript(input, 6, "--habits loud,counting")
     expect answers(output) == [
@@ -493,9 +475,6 @@ test "two good accusations can win the meeting" with scenarios {
     expect output.contains("\nYou win.")
   })
 }
-
-// Returns each of these words on a line of its own.
-fn typing(moves: Str) -> Text { moves.replace(" ", "\n") + "\n" }
 
 test "a floor can be found out two jolts after a dismissal" with scenarios {
   input = typing("l5 r r2 r")
@@ -529,8 +508,8 @@ test "a dismissed habit isn't heard again, but for the other floor" with scenari
       "It is already minuted that the fourth floor is not loud.",
       "It is already minuted that the fourth floor is not loud.",
       "Dismissed. The second floor is not loud, and you pay it 8 tiles.",
-      "Accuse the second or the fourth of a listed habit, as in \"accuse second wary\".",
-      "There is a long silence. The pillar writes nothing down.",
+      example_accusation,
+      silence,
     ]
     expect output.contains("""
       Tiles | 108        | 95         | 94         | 101        | 102        |
@@ -601,8 +580,6 @@ test "all six habits can be tried at one question" with scenarios {
   })
 }
 
-const refusal = "You cannot spare 8 tiles for a fine, with the earthquake still to pay for."
-
 // These jolts cost 72 tiles, so four fines would leave the player owing 4.
 test "a fine that could leave you in debt isn't risked, even if you're right" with scenarios {
   input = "accuse second wary\naccuse second nervous\naccuse second clinging\n"
@@ -623,11 +600,6 @@ test "a fine that could leave you in debt isn't risked, even if you're right" wi
     ]
     expect output.contains("  5. You            12\n")
   })
-}
-
-// Returns the line that follows each refusal for want of tiles.
-fn needs(output: Str) -> List<Text> {
-  output.split_text("\n{refusal}\n")[1..].map(rest => copy rest.cut('\n').0)
 }
 
 const two_fines = "accuse second loud\naccuse fourth loud\n"
@@ -674,17 +646,16 @@ test "a refusal in the last jolt doesn't suggest waiting" with scenarios {
 
 test "a bad accusation is shown an example, and uses up nothing" with scenarios {
   input = "accuse\naccuse top loud\naccuse second shy\naccuse second loud twice\naccuse second nails\nl1\naccuse second loud\naccuse second shy\nquit\n"
-  example = "Accuse the second or the fourth of a listed habit, as in \"accuse second wary\"."
   with_game(() => {
     output = transcript(input, 3, "--habits nervous,counting")
     expect answers(output) == [
-      example,
-      example,
-      example,
-      example,
-      "There is a long silence. The pillar writes nothing down.",
+      example_accusation,
+      example_accusation,
+      example_accusation,
+      example_accusation,
+      silence,
       "Dismissed. The second floor is not loud, and you pay it 8 tiles.",
-      example,
+      example_accusation,
     ]
     expect output.contains("  1. Second floor  108\n")
       and output.contains("  5. You            92\n")

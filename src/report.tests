@@ -1,4 +1,5 @@
 import ./examples { jolt_of }
+import ./outputs { squeezed }
 
 test "the payout names the crowd, the winners and the honest" {
   expect payout(jolt_of("L1 L2 R1 L4 L5", "LLRLL"))
@@ -26,14 +27,11 @@ test "the rules give the game's own figures" {
   expect printed.contains("A bid of {habits.confident_bid} or {floors.max_bid} SOUNDS CONFIDENT")
 }
 
-// Returns the printed rules as one line.
-fn unwrapped_rules() -> Text { rules(is_rebuilt: false).words().list().join(" ") }
-
 test "the rules say who pays whom" {
   // The crowd has bid 9 in all, and the winners, who both lied, 1 and 2.
   jolt = jolt_of("L1 L2 L3 L4 L2", "RLLLR")
   expect Floor.all.map(floor => jolt.gain(floor)) == [3, -2, -3, -4, 6]
-  expect unwrapped_rules().contains(
+  expect squeezed(rules(is_rebuilt: false)).contains(
     "3. The crowded side loses its bids to those who swung against it, who share them in proportion to their own bids. 4."
   )
 }
@@ -45,7 +43,7 @@ test "the rules give the extra that honesty really takes from every loser" {
   extra = lying.gain(loser) - honest.gain(loser)
   words = ["no more tiles", "one more tile", "two more tiles"][extra]
   expect honest.gain(:third) - lying.gain(:third) == 4 * extra
-  expect unwrapped_rules()
+  expect squeezed(rules(is_rebuilt: false))
     .contains("4. A winner who told the truth takes {words} from every loser.")
 }
 
