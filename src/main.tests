@@ -2,17 +2,19 @@
 import server/scenarios { becomes_true, run_command, start_command }
 import ./audit { audit_game }
 import ./floors { Side }
-import ./inputs { accusations_at, input_for, typing }
+import ./inputs { Finished, input_for, typing }
 import ./model { Charge, Move }
 import ./outputs { answers, between, example_accusation, needs, refusal, silence }
 
-fn with_game(scene: fn()) { scenarios.run(main, autostart: false, scene) }
+pub fn with_game(scene: fn()) { scenarios.run(main, autostart: false, scene) }
 
-fn transcript(input: Str, seed: Int = 7, options: Str = "") -> Text {
+pub fn transcript(input: Str, seed: Int = 7, options: Str = "") -> Text {
   result = run_command("--seed={seed} {options}", input: input)
   expect result.exit_code == 0 and result.stderr == ""
   result.stdout
 }
+
+pub fn habits_option(pair: Pair) -> Text { "--habits {pair.second},{pair.fourth}" }
 
 test "a game has twelve jolts, and ends with the count" with scenarios {
   with_game(() => {
@@ -156,25 +158,6 @@ test "any try at an announcement is played, or is shown a line that would be" (
   })
 }
 
-test "leaving before the lean returns every bid" with scenarios {
-  with_game(() => {
-    output = transcript(each("", "quit\nl5\nl\n", "l5\n", "l5\nq\nl\n"))
-    expect not output.contains("Sway: ")
-    expect output.contains("1. You           100\n")
-  })
-}
-
-test "leaving while ahead wins nothing" with scenarios {
-  (input, settled, tiles) =
-    each(("l2\nl\nquit\n", 1, 109), ("l2\nl\n".repeat(11) + "l2\n", 11, 123))
-  with_game(() => {
-    output = transcript(input, 6)
-    expect output.contains("  1. You           {tiles}\n")
-    expect output.lines().last()
-      == "The meeting stands adjourned after {settled} of 12 jolts. Nobody wins."
-  })
-}
-
 test "the minutes and the hints can be read at either question" with scenarios {
   with_game(() => {
     output = transcript("minutes\nhint\nl2\nm\nhint\nr\n")
@@ -208,16 +191,6 @@ test "the silence about nails doesn't cover the command line" with scenarios {
   with_game(() => { expect run_command("--nails").stderr.contains("--nails") })
 }
 
-test "Ctrl-C stops the program at once, with no ending" with scenarios {
-  with_game(() => {
-    game = start_command("", has_terminal: true)
-    expect becomes_true(1s, () => game.terminal_output().contains("Your announcement?"))
-    game.signal(:int)
-    expect game.wait_for_exit(1s) == 130
-    expect not game.terminal_output().contains("Afterward")
-  })
-}
-
 test "any whole game agrees with the model" (seed: Int, moves: [Move; 12]) with scenarios {
   with_game(() => audit_game(transcript(input_for(moves), seed), moves))
 }
@@ -238,24 +211,6 @@ test "games with a rare result agree with the model" with scenarios {
     expect output.contains(rarity)
     audit_game(output, moves)
   })
-}
-
-type Finished = Int where 0 <= it <= 11
-
-data Departure { finished: Finished, has_spoken: Bool, says_so: Bool }
-
-test "any game that's left early agrees with the model" (
-  seed: Int,
-  moves: [Move; 12],
-  departure: Departure,
-) with scenarios {
-  played = moves[..departure.finished]
-  dropped = moves[departure.finished]
-  var input = "nails\nhint\n{input_for(played)}"
-  if departure.has_spoken { input.add("{dropped.said} {dropped.bid}\nminutes\n") }
-  if departure.says_so { input.add("quit\n{input_for([dropped])}") }
-
-  with_game(() => audit_game(transcript(input, seed), played))
 }
 
 test "a rebuilt meeting has its own rules and hints, at either question" with scenarios {
@@ -295,8 +250,6 @@ test "the old two habits play the ordinary jolts" (seed: Int, moves: [Move; 12])
       == between(ordinary, "--- Jolt 1 ", "--- Afterward")
   })
 }
-
-fn habits_option(pair: Pair) -> Text { "--habits {pair.second},{pair.fourth}" }
 
 test "--rebuilt plays the pair that the number picks, unless --habits names one" (
   seed: Int,
@@ -378,36 +331,6 @@ test "a player who's right but short of tiles is told what the model needs" (
     output = transcript(input_for(moves, charges), seed, habits_option(pair))
     audit_game(output, moves, pair, charges)
     expect not needs(output).is_empty()
-  })
-}
-
-test "any rebuilt game that's left early agrees with the model" (
-  seed: Int,
-  pair: Pair,
-  moves: [Move; 12],
-  charges: [Charge; 4],
-  departure: Departure,
-) with scenarios {
-  played = moves[..departure.finished]
-  dropped = moves[departure.finished]
-  last = departure.finished + 1
-  typed =
-    charges.filter(charge => departure.has_spoken or charge.jolt != last or not charge.is_at_lean)
-  var input =
-    "nails\nhint\n{input_for(played, typed)}{accusations_at(typed, last, is_at_lean: false)}"
-  if departure.has_spoken {
-    input.add(
-      "{dropped.said} {dropped.bid}\n{accusations_at(typed, last, is_at_lean: true)}minutes\n"
-    )
-  }
-
-  if departure.says_so {
-    input.add("quit\naccuse second loud\n{input_for([dropped])}")
-  }
-
-  dropped_bid = if departure.has_spoken { dropped.bid } else { none }
-  with_game(() => {
-    audit_game(transcript(input, seed, habits_option(pair)), played, pair, typed, dropped_bid)
   })
 }
 
