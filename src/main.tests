@@ -1,4 +1,5 @@
-// These tests run the real main on a simulated machine.
+// These tests run the real main on a simulated machine. So do accusing.tests, leaving.tests and
+// spelling.tests, with the three helpers below.
 import server/scenarios { becomes_true, run_command, start_command }
 import ./audit { audit_game }
 import ./inputs { Finished, input_for, typing }
@@ -15,6 +16,8 @@ pub fn transcript(input: Str, seed: Int = 7, options: Str = "") -> Text {
 
 pub fn habits_option(pair: Pair) -> Text { "--habits {pair.second},{pair.fourth}" }
 
+// Whole games.
+
 test "a game has twelve jolts, and ends with the count" with scenarios {
   with_game(() => {
     output = transcript("left 2\nright\n".repeat(13))
@@ -22,6 +25,77 @@ test "a game has twelve jolts, and ends with the count" with scenarios {
     expect output.contains("Total         500\n")
   })
 }
+
+test "any whole game agrees with the model" (seed: Int, moves: [Move; 12]) with scenarios {
+  with_game(() => audit_game(transcript(input_for(moves), seed), moves))
+}
+
+test "any whole rebuilt game agrees with the model" (
+  seed: Int,
+  pair: Pair,
+  moves: [Move; 12],
+  charges: [Charge?; 4],
+) with scenarios {
+  typed = charges.filter_map(charge => charge)
+  with_game(() => {
+    audit_game(transcript(input_for(moves, typed), seed, habits_option(pair)), moves, pair, typed)
+  })
+}
+
+test "games with a rare result agree with the model" with scenarios {
+  honest = Move { said: :left, bid: 2, lean: :left }
+  lying = Move { said: :left, bid: 1, lean: :right }
+  (seed, move, jolts, rarity) = each(
+    (6, honest, 12, "You win."),
+    (40, honest, 12, "You tie"),
+    (18, lying, 12, "goes to the fourth floor and the top floor."),
+    (1, lying, 12, "Nobody swung"),
+    (6, honest, 1, "no lies"),
+  )
+  moves = List.filled(jolts, move)
+  with_game(() => {
+    output = transcript(input_for(moves), seed)
+    expect output.contains(rarity)
+    audit_game(output, moves)
+  })
+}
+
+// The questions, and what can be read at them.
+
+test "each question is shown before it's answered" with scenarios {
+  with_game(() => {
+    game = start_command("", has_terminal: true)
+    expect becomes_true(1s, () => game.terminal_output().contains("Your announcement?"))
+    game.type_text("left 1\n")
+    expect becomes_true(1s, () => game.terminal_output().contains("really lean?"))
+    game.type_text("quit\n")
+    expect game.wait_for_exit(1s) == 0
+  })
+}
+
+test "the minutes and the hints can be read at either question" with scenarios {
+  with_game(() => {
+    output = transcript("minutes\nhint\nl2\nm\nhint\nr\n")
+    expect output.count("MINUTES") == 2 and output.count(minutes.hints(is_rebuilt: false)) == 2
+    expect output.cut_text("Sway: ").1 == transcript("l2\nr\n").cut_text("Sway: ").1
+  })
+}
+
+test "help repeats the opening's rules, at either question" with scenarios {
+  with_game(() => {
+    expect transcript("help\nl2\nhelp\n").count(report.rules(is_rebuilt: false)) == 3
+  })
+}
+
+test "a rebuilt meeting has its own rules and hints, at either question" with scenarios {
+  with_game(() => {
+    output = transcript("hint\nhelp\nl2\nhint\nhelp\nquit\n", 3, "--habits loud,counting")
+    expect output.count(report.rules(is_rebuilt: true)) == 3
+    expect output.count(minutes.hints(is_rebuilt: true)) == 2
+  })
+}
+
+// Options.
 
 test "a seed repeats a game" with scenarios {
   with_game(() => {
@@ -56,90 +130,6 @@ test "a seed gives the game that it always has" with scenarios {
   })
 }
 
-test "each question is shown before it's answered" with scenarios {
-  with_game(() => {
-    game = start_command("", has_terminal: true)
-    expect becomes_true(1s, () => game.terminal_output().contains("Your announcement?"))
-    game.type_text("left 1\n")
-    expect becomes_true(1s, () => game.terminal_output().contains("really lean?"))
-    game.type_text("quit\n")
-    expect game.wait_for_exit(1s) == 0
-  })
-}
-
-test "the minutes and the hints can be read at either question" with scenarios {
-  with_game(() => {
-    output = transcript("minutes\nhint\nl2\nm\nhint\nr\n")
-    expect output.count("MINUTES") == 2 and output.count(minutes.hints(is_rebuilt: false)) == 2
-    expect output.cut_text("Sway: ").1 == transcript("l2\nr\n").cut_text("Sway: ").1
-  })
-}
-
-test "help repeats the opening's rules, at either question" with scenarios {
-  with_game(() => {
-    expect transcript("help\nl2\nhelp\n").count(report.rules(is_rebuilt: false)) == 3
-  })
-}
-
-test "a bad option is refused" with scenarios {
-  with_game(() => { expect run_command("--seed oak").exit_code == 2 })
-}
-
-test "the silence about nails doesn't cover the command line" with scenarios {
-  with_game(() => { expect run_command("--nails").stderr.contains("--nails") })
-}
-
-test "any whole game agrees with the model" (seed: Int, moves: [Move; 12]) with scenarios {
-  with_game(() => audit_game(transcript(input_for(moves), seed), moves))
-}
-
-test "games with a rare result agree with the model" with scenarios {
-  honest = Move { said: :left, bid: 2, lean: :left }
-  lying = Move { said: :left, bid: 1, lean: :right }
-  (seed, move, jolts, rarity) = each(
-    (6, honest, 12, "You win."),
-    (40, honest, 12, "You tie"),
-    (18, lying, 12, "goes to the fourth floor and the top floor."),
-    (1, lying, 12, "Nobody swung"),
-    (6, honest, 1, "no lies"),
-  )
-  moves = List.filled(jolts, move)
-  with_game(() => {
-    output = transcript(input_for(moves), seed)
-    expect output.contains(rarity)
-    audit_game(output, moves)
-  })
-}
-
-test "a rebuilt meeting has its own rules and hints, at either question" with scenarios {
-  with_game(() => {
-    output = transcript("hint\nhelp\nl2\nhint\nhelp\nquit\n", 3, "--habits loud,counting")
-    expect output.count(report.rules(is_rebuilt: true)) == 3
-    expect output.count(minutes.hints(is_rebuilt: true)) == 2
-  })
-}
-
-test "--habits takes nothing but two different habits" with scenarios {
-  value = each(
-    "wary,wary",
-    "wary,shy",
-    "shy,wary",
-    "wary",
-    "wary,",
-    ",wary",
-    "",
-    "wary,loud,nervous",
-    "wary,loud,",
-    "Wary,loud",
-    "wary;loud",
-    "-wary,loud",
-  )
-  with_game(() => {
-    result = run_command("{each("--seed 6", "--rebuilt")} --habits={value}")
-    expect result.exit_code == 2 and result.stdout == "" and result.stderr.contains("--habits")
-  })
-}
-
 test "the old two habits play the ordinary jolts" (seed: Int, moves: [Move; 12]) with scenarios {
   with_game(() => {
     named = transcript(input_for(moves), seed, "--habits loud,counting")
@@ -169,17 +159,36 @@ test "--help tells of both ways to hold a rebuilt meeting" with scenarios {
   })
 }
 
-test "any whole rebuilt game agrees with the model" (
-  seed: Int,
-  pair: Pair,
-  moves: [Move; 12],
-  charges: [Charge?; 4],
-) with scenarios {
-  typed = charges.filter_map(charge => charge)
+test "a bad option is refused" with scenarios {
+  with_game(() => { expect run_command("--seed oak").exit_code == 2 })
+}
+
+test "--habits takes nothing but two different habits" with scenarios {
+  value = each(
+    "wary,wary",
+    "wary,shy",
+    "shy,wary",
+    "wary",
+    "wary,",
+    ",wary",
+    "",
+    "wary,loud,nervous",
+    "wary,loud,",
+    "Wary,loud",
+    "wary;loud",
+    "-wary,loud",
+  )
   with_game(() => {
-    audit_game(transcript(input_for(moves, typed), seed, habits_option(pair)), moves, pair, typed)
+    result = run_command("{each("--seed 6", "--rebuilt")} --habits={value}")
+    expect result.exit_code == 2 and result.stdout == "" and result.stderr.contains("--habits")
   })
 }
+
+test "the silence about nails doesn't cover the command line" with scenarios {
+  with_game(() => { expect run_command("--nails").stderr.contains("--nails") })
+}
+
+// A rebuilt meeting's secret.
 
 // Returns the leans in the picture of a jolt, if this line is part of one.
 fn leans_drawn(lines: [Str], at: Int) -> List<Text> {
