@@ -1,5 +1,6 @@
 // Checks a printed game against the model. It takes only the other floors' announcements from the
 // print, and works out the rest from the moves that were typed.
+import ./examples { letter_of }
 import ./floors { Bid, Side }
 import ./minutes { hints }
 import ./model { Charge, Model, Move, Parts, crowded_side, inches, pot, winners }
@@ -46,8 +47,6 @@ fn audit_debate(edit game: Model, printed: Str, move: Move) {
   }
 }
 
-fn letter(side: Side) -> Text { side.name.first_bytes(1).upper_ascii() }
-
 // Returns a jolt's cells in the minutes, such as ">L4! R* -5".
 fn expected_cells(parts: Parts, index: Int, has_happened: Bool) -> Text {
   var cells = List<Text>()
@@ -55,8 +54,10 @@ fn expected_cells(parts: Parts, index: Int, has_happened: Bool) -> Text {
     edge = if floor == index % 5 { "|>" } else { "| " }
     tone = if part.bid >= 4 { "!" } else { "" }
     lie = if part.said != part.leaned { "*" } else { " " }
-    deed = "{letter(part.leaned)}{lie}{signed(part.gain).pad_start(3)}"
-    cells.push("{edge}{letter(part.said)}{part.bid}{tone} {if has_happened { deed } else { "" }}")
+    deed = "{letter_of(part.leaned)}{lie}{signed(part.gain).pad_start(3)}"
+    cells.push(
+      "{edge}{letter_of(part.said)}{part.bid}{tone} {if has_happened { deed } else { "" }}"
+    )
   }
 
   squeezed(cells.join(" "))

@@ -1,50 +1,39 @@
-import ./examples { announcement_of, leans_of }
+import ./examples { hear_all, leans_of, letter_of, meeting_after, play_jolt }
 import ./rebuilt { original }
-
-// Hears announcements such as "L1 R4", in speaking order.
-fn Meeting.hear_all(edit self, words: Str) {
-  for word in words.words() { @hear(announcement_of(word)) }
-}
-
-fn after(words: Str) -> Meeting {
-  var meeting = Meeting.new()
-  meeting.hear_all(words)
-  meeting
-}
 
 test "the ground floor lies after a loss, but not after a win or a jolt with no payout" {
   (first, next) = each(("LLLRR", Side.right), ("LRRRL", Side.left), ("LLLLL", Side.left))
-  var meeting = after("L1 L1 L1 L1 L1")
+  var meeting = meeting_after("L1 L1 L1 L1 L1")
   expect leans(meeting, original, :left)[0] == :left
   _ = meeting.shake(leans_of(first))
-  meeting.hear_all("L1 L1 L1 L1 L1")
+  hear_all(edit meeting, "L1 L1 L1 L1 L1")
   expect leans(meeting, original, :left)[0] == next
 }
 
 test "the second floor lies when it sounds confident" {
-  expect leans(after("L1 L3 L1 L1 L1"), original, :left)[1] == :left
-  expect leans(after("L1 L4 L1 L1 L1"), original, :left)[1] == :right
+  expect leans(meeting_after("L1 L3 L1 L1 L1"), original, :left)[1] == :left
+  expect leans(meeting_after("L1 L4 L1 L1 L1"), original, :left)[1] == :right
 }
 
 test "your word can tip the fourth floor" {
-  expect leans(after("L1 R1 L1 R1 L1"), original, :left)[3] == :right
-  expect leans(after("L1 R1 R1 R1 L1"), original, :left)[3] == :left
+  expect leans(meeting_after("L1 R1 L1 R1 L1"), original, :left)[3] == :right
+  expect leans(meeting_after("L1 R1 R1 R1 L1"), original, :left)[3] == :left
 }
 
 test "the top floor keeps its word until somebody sounds confident" {
-  expect leans(after("L3 L3 L3 L3 R1"), original, :left)[4] == :right
+  expect leans(meeting_after("L3 L3 L3 L3 R1"), original, :left)[4] == :right
 }
 
 test "the top floor repeats the last confident word, and may hear another before it leans" (
   seed: u32,
 ) {
-  var meeting = after("R5 L4 R3 R1 L1"), rng = random.new(seed)
+  var meeting = meeting_after("R5 L4 R3 R1 L1"), rng = random.new(seed)
   _ = meeting.shake(leans(meeting, original, :left))
-  meeting.hear_all("R1 R1 R1")
+  hear_all(edit meeting, "R1 R1 R1")
   said = announcement(meeting, :top, edit rng) else panic("the top floor speaks for itself")
   expect said.side == :left and said.bid < 4
   meeting.hear(said)
-  meeting.hear_all("R4")
+  hear_all(edit meeting, "R4")
   expect leans(meeting, original, :left)[4] == :right
 }
 
@@ -52,18 +41,15 @@ test "the top floor repeats the last confident word, and may hear another before
 // the earlier jolts everybody said left, and leaned as given. `words` go from the bottom up.
 fn leans_by(habit: Habit, words: Str, earlier: Str = "") -> Text {
   var meeting = Meeting.new()
-  for leaned in earlier.words() {
-    meeting.hear_all("L1 L1 L1 L1 L1")
-    _ = meeting.shake(leans_of(leaned))
-  }
+  for leaned in earlier.words() { play_jolt(edit meeting, "L1 L1 L1 L1 L1", leaned) }
 
   said = words.words().list()
-  while meeting.next_speaker() is some(floor) { meeting.hear_all(said[Int(floor)]) }
+  while meeting.next_speaker() is some(floor) { hear_all(edit meeting, said[Int(floor)]) }
 
   other: Habit = if habit is :loud { :wary } else { :loud }
   second = leans(meeting, Pair { second: habit, fourth: other }, :left)[1]
   fourth = leans(meeting, Pair { second: other, fourth: habit }, :left)[3]
-  "{second.name.first_bytes(1)}{fourth.name.first_bytes(1)}".upper_ascii()
+  letter_of(second) + letter_of(fourth)
 }
 
 test "a loud floor lies when its own bid is confident" {
@@ -103,27 +89,27 @@ fn repertoire(meeting: Meeting, floor: Floor) -> Text {
   var rng = random.new(1), heard = Set<Text>()
   for _ in 0..500 {
     said = announcement(meeting, floor, edit rng) else panic("the {floor} floor said nothing")
-    heard.add("{said.side.name.upper_ascii().first_bytes(1)}{said.bid}")
+    heard.add("{letter_of(said.side)}{said.bid}")
   }
 
   heard.keys().sorted().join(" ")
 }
 
 test "the fourth floor names the quieter side, and either one at a tie" {
-  expect repertoire(after("L1 R1 L1"), :fourth) == "R1 R2 R3 R4"
-  expect repertoire(after("R1 R1 L1"), :fourth) == "L1 L2 L3 L4"
+  expect repertoire(meeting_after("L1 R1 L1"), :fourth) == "R1 R2 R3 R4"
+  expect repertoire(meeting_after("R1 R1 L1"), :fourth) == "L1 L2 L3 L4"
 
   // What was said about the jolt before doesn't count.
-  var meeting = after("L1 L1 L1 L1 L1")
+  var meeting = meeting_after("L1 L1 L1 L1 L1")
   _ = meeting.shake(leans(meeting, original, :left))
-  meeting.hear_all("L1 R1")
+  hear_all(edit meeting, "L1 R1")
   expect repertoire(meeting, :fourth) == "L1 L2 L3 L4 R1 R2 R3 R4"
 }
 
 test "the others vary their words enough for their habits to show" {
-  expect repertoire(after(""), :ground) == "L1 L2 L3 L4 R1 R2 R3 R4"
-  expect repertoire(after("L1"), :second) == "L2 L3 L4 L5 R2 R3 R4 R5"
-  expect repertoire(after("L1 L2 L3 R1"), :top) == "L1 L2 L3 R1 R2 R3"
+  expect repertoire(meeting_after(""), :ground) == "L1 L2 L3 L4 R1 R2 R3 R4"
+  expect repertoire(meeting_after("L1"), :second) == "L2 L3 L4 L5 R2 R3 R4 R5"
+  expect repertoire(meeting_after("L1 L2 L3 R1"), :top) == "L1 L2 L3 R1 R2 R3"
 }
 
 type Player = guesser | stubborn(said: Announcement, lean: Side) | attentive

@@ -1,28 +1,23 @@
-import ./examples { announcement_of, jolt_of, leans_of }
+import ./examples { hear_all, play_jolt }
 import ./rebuilt { Habit }
-
-fn Meeting.play(edit self, jolt: Jolt) {
-  while @next_speaker() is some(floor) { @hear(jolt.said[Int(floor)]) }
-  expect @shake(jolt.leans) == jolt
-}
 
 test "a jolt moves tiles from the crowd to the winners" {
   var meeting = Meeting.new()
-  meeting.play(jolt_of("L1 L2 R1 L4 L5", "LLRLL"))
+  play_jolt(edit meeting, "L1 L2 R1 L4 L5", "LLRLL")
   expect meeting.tiles == [98, 97, 116, 95, 94]
 }
 
 test "everyone speaks once, and the first word moves up" {
   var meeting = Meeting.new()
-  for _ in 0..3 { meeting.play(jolt_of("L1 R2 L3 R4 L5", "LLRLL")) }
-  for _ in 0..5 { meeting.hear(announcement_of("L1")) }
+  for _ in 0..3 { play_jolt(edit meeting, "L1 R2 L3 R4 L5", "LLRLL") }
+  hear_all(edit meeting, "L1 L1 L1 L1 L1")
   expect meeting.debate().map(speech => speech.floor) == [:fourth, :top, :ground, :second, :third]
   expect meeting.next_speaker() is none
 }
 
 test "the worst possible game leaves a floor with tiles" {
   var meeting = Meeting.new()
-  while not meeting.is_over() { meeting.play(jolt_of("R1 L5 L5 L5 R1", "RLLLR")) }
+  while not meeting.is_over() { play_jolt(edit meeting, "R1 L5 L5 L5 R1", "RLLLR") }
   expect meeting.jolts.size == 12
   expect meeting.tiles == [232, 16, 16, 16, 220]
 }
@@ -39,7 +34,7 @@ fn Answer.payment(self) -> Int? {
 test "an upheld accusation earns a tile for each jolt that isn't settled" {
   (settled, award) = each((0, 12), (5, 7), (11, 1))
   var meeting = Meeting.new(is_rebuilt: true)
-  for _ in 0..settled { meeting.play(jolt_of("L1 L1 L1 L1 L1", "LLLLL")) }
+  for _ in 0..settled { play_jolt(edit meeting, "L1 L1 L1 L1 L1", "LLLLL") }
   expect meeting.accuse(:fourth, :wary).payment() == award
   expect meeting.tiles == [100, 100, 100 + award, 100 - award, 100]
 }
@@ -68,7 +63,7 @@ test "right or wrong, an accusation waits until its fine can be spared" {
   expect meeting.accuse(:second, :loud) is :already_dismissed
   expect meeting.tiles == [100, 108, 84, 108, 100] and meeting.rulings.size == 2
 
-  for _ in 0..2 { meeting.play(jolt_of("L1 L1 L1 L1 L1", "LLLLL")) }
+  for _ in 0..2 { play_jolt(edit meeting, "L1 L1 L1 L1 L1", "LLLLL") }
   expect meeting.accuse(:second, habit) is :ruled(_)
 }
 
@@ -76,11 +71,11 @@ test "a lower bid can spare the last tile of a fine" {
   (word, payment) = each(("L5", none), ("L4", some(8)))
   var meeting = Meeting.new(is_rebuilt: true)
   for suspect in Suspect.all { _ = meeting.accuse(suspect, :loud) }
-  meeting.play(jolt_of("L1 L1 L1 L1 L1", "LLLLL"))
-  meeting.hear(announcement_of("L1"))
+  play_jolt(edit meeting, "L1 L1 L1 L1 L1", "LLLLL")
+  hear_all(edit meeting, "L1")
   expect meeting.accuse(:second, :nervous) == :cannot_spare_fine(85)
 
-  for said in [word, "L1", "L1", "L1"] { meeting.hear(announcement_of(said)) }
+  hear_all(edit meeting, "{word} L1 L1 L1")
   expect meeting.accuse(:second, :nervous).payment() == payment
 }
 
@@ -91,7 +86,7 @@ test "the worst possible rebuilt game takes your last tile, and no more" {
       for suspect in Suspect.all { _ = meeting.accuse(suspect, habit) }
     }
 
-    meeting.play(jolt_of("R1 L5 L5 L5 R1", "RLLLR"))
+    play_jolt(edit meeting, "R1 L5 L5 L5 R1", "RLLLR")
   }
 
   expect meeting.tiles == [232, 24, 0, 24, 220]

@@ -1,14 +1,13 @@
 import random
 import ./commands
-import ./examples { announcement_of, leans_of }
+import ./examples { announcement_of, hear_all, leans_of, meeting_after }
 import ./floors { Bid }
 import ./rebuilt
 
 test "the minutes show each jolt, and the debate so far" {
-  var meeting = Meeting.new()
-  for said in "L1 L2 R1 R4 L5".words() { meeting.hear(announcement_of(said)) }
+  var meeting = meeting_after("L1 L2 R1 R4 L5")
   _ = meeting.shake(leans_of("LLRLL"))
-  for said in "R4 L2".words() { meeting.hear(announcement_of(said)) }
+  hear_all(edit meeting, "R4 L2")
 
   expect write_up(meeting).lines().first_items(5) == [
     "MINUTES, taken by the central pillar",
@@ -21,8 +20,7 @@ test "the minutes show each jolt, and the debate so far" {
 
 test "the key explains the marks that the minutes make" {
   // The ground floor speaks first, says left, bids 4, leans right and loses 5.
-  var meeting = Meeting.new()
-  for said in "L4 R1 R1 L1 R1".words() { meeting.hear(announcement_of(said)) }
+  var meeting = meeting_after("L4 R1 R1 L1 R1")
   jolt = meeting.shake(leans_of("RRRLR"))
   expect habits.sounds_confident(jolt.said[0]) and not jolt.told_truth(:ground)
   expect jolt.gain(:ground) == -5 and meeting.speeches[0].floor == :ground

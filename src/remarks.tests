@@ -1,4 +1,4 @@
-import ./examples { announcement_of, jolt_of, leans_of }
+import ./examples { announcement_of, hear_all, jolt_of, leans_of }
 
 test "no remark comes again until the others have had a turn" (seed: u32) {
   var remarks = Remarks.new(random.new(seed))
@@ -25,7 +25,7 @@ test "a floor's remark is a true clue to its habit" {
 
   _ = meeting.shake(leans_of("LLLRL"))
   expect second_loud.has(meeting.remark_on("L4"))
-  for word in ["L1", "R1"] { meeting.hear(announcement_of(word)) }
+  hear_all(edit meeting, "L1 R1")
   expect top_lines.has(meeting.remark_on("L1"))
   expect ground_sore.has(meeting.remark_on("L1"))
 }
