@@ -37,30 +37,32 @@ test "every announcement is read back as the minutes print it" {
   expect commands.parse(word(said, is_first: false)) == :announce(said)
 }
 
-table Habit        | hint: Str {
-  sulks            | "Honest as a rule. Takes things hard, but not for long."
-  blusters         | "Compare its volume with its accuracy."
-  avoids_crowds    | "Believes all it hears, even from itself. Counts. Hates crowds."
-  follows_the_loud | "Has no ideas. Listens to the very end for someone who has."
+// The four habits of an ordinary meeting. Loud and counting are the game's own names, and it has
+// none for the other two.
+table HintedHabit | hint: Str {
+  sulking         | "Honest as a rule. Takes things hard, but not for long."
+  loud            | "Compare its volume with its accuracy."
+  counting        | "Believes all it hears, even from itself. Counts. Hates crowds."
+  copying         | "Has no ideas. Listens to the very end for someone who has."
 }
 
 // Returns the way that this floor would lean now, if it had this habit.
-fn Habit.lean(self, floor: Floor, meeting: Meeting) -> Side {
+fn HintedHabit.lean(self, floor: Floor, meeting: Meeting) -> Side {
   said = meeting.announcements()
   own = said[Int(floor)]
   has_lost = meeting.jolts.last() is some(jolt) and jolt.gain(floor) < 0
-  loud = meeting.speeches.last_where(speech => speech.said.bid >= 4)
+  last_confident = meeting.speeches.last_where(speech => speech.said.bid >= 4)
   match self {
-    :sulks => if has_lost { own.side.opposite() } else { own.side }
-    :blusters => if own.bid >= 4 { own.side.opposite() } else { own.side }
-    :avoids_crowds => if said.count(word => word.side is :left) > 2 { :right } else { :left }
-    :follows_the_loud => loud?.said.side else own.side
+    :sulking => if has_lost { own.side.opposite() } else { own.side }
+    :loud => if own.bid >= 4 { own.side.opposite() } else { own.side }
+    :counting => if said.count(word => word.side is :left) > 2 { :right } else { :left }
+    :copying => last_confident?.said.side else own.side
   }
 }
 
 // Returns the floors that lean by this habit in every jolt of twenty games. The player is always
 // loud and honest, which is nobody's habit.
-fn floors_with(habit: Habit) -> List<Floor> {
+fn floors_with(habit: HintedHabit) -> List<Floor> {
   var suspects = copy Floor.all[..], rng = random.new(1)
   for _ in 0..20 {
     var meeting = Meeting.new()
@@ -79,7 +81,7 @@ fn floors_with(habit: Habit) -> List<Floor> {
 }
 
 test "each hint names the one floor that's seen to have its habit" {
-  habit = each(Habit.all)
+  habit = each(HintedHabit.all)
   named = hints(is_rebuilt: false)
     .lines()
     .filter_map(line => copy (try line.strip_suffix(habit.hint)).trim())
