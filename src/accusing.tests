@@ -254,6 +254,21 @@ test "a fine that could leave you in debt isn't risked, even if you're right" wi
   })
 }
 
+test "a fine that can just be spared is heard, and you may finish with no tiles" with scenarios {
+  input = "accuse second wary\naccuse second nervous\n"
+    + typing("l5 r").repeat(11)
+    + "accuse second contrary\nl5\nr\n"
+  with_game(() => {
+    output = transcript(input, 873, "--habits loud,counting")
+    expect answers(output) == [
+      "Dismissed. The second floor is not wary, and you pay it 8 tiles.",
+      "Dismissed. The second floor is not nervous, and you pay it 8 tiles.",
+      "Dismissed. The second floor is not contrary, and you pay it 8 tiles.",
+    ]
+    expect output.contains("  5. You             0\n     Total         500\n")
+  })
+}
+
 const two_fines = "accuse second loud\naccuse fourth loud\n"
 
 test "a refusal says how many tiles are needed, and that waiting helps" with scenarios {

@@ -60,6 +60,16 @@ test "games with a rare result agree with the model" with scenarios {
   })
 }
 
+test "the engineer notices a meeting that moved as one" with scenarios {
+  pair = Pair { second: :nervous, fourth: :clinging }
+  moves = [Move { said: :left, bid: 1, lean: :left }]
+  with_game(() => {
+    output = transcript(input_for(moves) + typing("m q"), 2, habits_option(pair))
+    expect output.contains("In 1 jolt it swayed 5 inches in all. The floors moved as one,")
+    audit_game(output, moves, pair)
+  })
+}
+
 // The questions, and what can be read at them.
 
 test "each question is shown before it's answered" with scenarios {
@@ -160,7 +170,10 @@ test "--help tells of both ways to hold a rebuilt meeting" with scenarios {
 }
 
 test "a bad option is refused" with scenarios {
-  with_game(() => { expect run_command("--seed oak").exit_code == 2 })
+  with_game(() => {
+    result = run_command("--seed oak")
+    expect result.exit_code == 2 and result.stdout == "" and result.stderr.contains("--seed")
+  })
 }
 
 test "--habits takes nothing but two different habits" with scenarios {

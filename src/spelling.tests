@@ -9,6 +9,12 @@ import ./outputs { answers, between, example_accusation, silence }
 // Returns the line that's printed after this is typed as the first announcement.
 fn reply_to(line: Str) -> Text { between(transcript("{line}\n"), "1 to 5 tiles)\n", "\n") }
 
+// Returns the first line that's printed after each question. It's empty before a jolt or the
+// ending.
+fn first_replies(output: Str) -> List<Text> {
+  output.split_text("? (left or right")[1..].map(rest => between(rest, "\n", "\n"))
+}
+
 // Moves, however they're spelled.
 
 test "a move is played when it's typed as the game prints it" with scenarios {
@@ -63,6 +69,30 @@ test "a mistake is explained, and costs nothing" with scenarios {
     }
 
     expect output.cut_text("Sway: ").1 == transcript("left 2\nright\n").cut_text("Sway: ").1
+  })
+}
+
+test "odd spellings are played, and near misses get their own replies" with scenarios {
+  input =
+    "left\n\n>L4!\nleft, 3 bricks\nleft 3 bricks\nL4!\r\n\nl6\nR\r\nl+3\nl\nleft 03\nr\nexit\nl1\n"
+  not_understood = "The pillar cannot minute that. Try \"left 2\", or \"help\"."
+  with_game(() => {
+    expect first_replies(transcript(input)) == [
+      "An opinion needs tiles behind it, as in \"left 2\".",
+      not_understood,
+      not_understood,
+      not_understood,
+      "The standing orders allow only a side and a number from 1 to 5, as in \"left 2\".",
+      "  You           LEFT, 4 tiles!",
+      "Upright is not on the agenda. Try \"left\", \"right\" or \"help\".",
+      "Bidding has closed. Just a side, please.",
+      "",
+      "  You           left, 3 tiles",
+      "",
+      "  You           left, 3 tiles",
+      "",
+      "",
+    ]
   })
 }
 
@@ -137,6 +167,17 @@ test "quotes, dashes and dots hide no word, at either question" with scenarios {
     output = transcript(input, 11, "--habits wary,nervous")
     expect output == transcript(plain, 11, "--habits wary,nervous")
     expect output.count(silence) == 6 and output.count(example_accusation) == 4
+  })
+}
+
+test "commands have other names, digits hide no word, and the last line needs no end"
+    with scenarios {
+  with_game(() => {
+    output = transcript("hints\n?\n3 accuse\nr2\nh\nrules\n3nails\nl", 3, "--habits wary,contrary")
+    expect output
+      == transcript(typing("hint help accuse r2 help help nails l"), 3, "--habits wary,contrary")
+    expect answers(output) == [example_accusation, silence]
+    expect output.count("Sway: ") == 1
   })
 }
 
