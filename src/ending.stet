@@ -1,9 +1,9 @@
 // The end of the meeting: the pagoda stands, an engineer visits, and the tiles are counted.
 import ./floors { Floor }
-import ./meeting { Meeting, jolt_count }
+import ./meeting { Meeting, jolt_count, starting_tiles }
 import ./picture
+import ./prose { dashed_heading, mention, paragraph }
 import ./rebuilt { Pair }
-import ./report { mention, paragraph, place }
 import ./stakes { Jolt }
 import ./sway
 
@@ -43,6 +43,25 @@ fn footnote(jolts: [Jolt]) -> Text {
 
 fn confession(pair: Pair) -> Text {
   "The carpenter owns up: the second floor was {pair.habit_of(:second)}, and the fourth {pair.habit_of(:fourth)}."
+}
+
+// Floors with the same number of tiles share a place.
+fn place(tiles: [Int; 5], floor: Floor) -> Int { 1 + tiles.count(held => held > tiles[Int(floor)]) }
+
+pub proof fn more_tiles_place_higher(tiles: [Int; 5], a: Floor, b: Floor) {
+  claim (place(tiles, a) < place(tiles, b)) == (tiles[Int(a)] > tiles[Int(b)])
+}
+
+fn standings(tiles: [Int; 5]) -> Text {
+  require tiles.all(held => 0 <= held <= 5 * starting_tiles)
+
+  var text = "Final count of tiles"
+  for floor in Floor.all.sorted_by(floor => place(tiles, floor)) {
+    text.add("\n  {place(tiles, floor)}. {floor.title.pad_end(14)}")
+    text.add("{tiles[Int(floor)]}".pad_start(3))
+  }
+
+  text + "\n     Total         {tiles.sum()}"
 }
 
 fn leaders_of(tiles: [Int; 5]) -> List<Floor> {
@@ -101,7 +120,7 @@ pub fn closing(meeting: Meeting, pair: Pair) -> Text {
   }
 
   """
-    {"--- Afterward ".pad_end(78, '-')}
+    {dashed_heading("Afterward")}
     {paragraph(survival(meeting))}
 
     {picture.draw(none, _ => "").join("\n")}
@@ -111,7 +130,7 @@ pub fn closing(meeting: Meeting, pair: Pair) -> Text {
 
     {notes}
 
-    {report.standings(meeting.tiles)}
+    {standings(meeting.tiles)}
 
     {last_word}
     """

@@ -30,3 +30,15 @@ test "only an ordinary meeting promises the same habits next time" {
   expect verdict(tiles, is_rebuilt: false)
     == "The meeting goes to the fourth floor. There will be other earthquakes, and nobody's habits will have changed."
 }
+
+test "a tie shares a place" {
+  expect standings([90, 110, 110, 95, 95]) == """
+    Final count of tiles
+      1. Second floor  110
+      1. You           110
+      3. Fourth floor   95
+      3. Top floor      95
+      5. Ground floor   90
+         Total         500
+    """
+}

@@ -4,6 +4,7 @@ must not panic  // A crash would skip the ending, and the pagoda always survives
 import cli
 import io
 import random
+import ./briefing
 import ./commands { Command }
 import ./ending
 import ./floors { Announcement, Side }
@@ -142,7 +143,7 @@ fn ask(edit input: io.Reader, edit meeting: Meeting, pair: Pair, question: Str) 
       :quit => return none
       :minutes => Console.print(minutes.write_up(meeting))
       :hint => Console.print(minutes.hints(meeting.is_rebuilt))
-      :help => Console.print(report.rules(meeting.is_rebuilt))
+      :help => Console.print(briefing.rules(meeting.is_rebuilt))
       :unmentionable => Console.print("There is a long silence. The pillar writes nothing down.")
       :accuse(accusation) if meeting.is_rebuilt => accuse(edit meeting, pair, accusation)
       :bad_accusation if meeting.is_rebuilt => Console.print(
@@ -220,7 +221,7 @@ fn choose_pair(options: Options, seed: Int) -> Pair {
 
 fn main() -> u8 {
   // A meeting that opens gets its ending, however it stops, and the ending is printed.
-  claim after report.opening(_, _) returned _ { ending.closing returned _ }
+  claim after briefing.opening(_, _) returned _ { ending.closing returned _ }
   claim after ending.closing(_, _) returned text { Console.print(text) called }
 
   options = cli.read<Options>("five-floors") catch e { return cli.report(e) }
@@ -228,7 +229,7 @@ fn main() -> u8 {
   pair = choose_pair(options, seed)
   var meeting = Meeting.new(is_rebuilt: options.rebuilt or options.habits is not none)
   var exit_code: u8 = 0
-  Console.print(report.opening(seed, meeting.is_rebuilt))
+  Console.print(briefing.opening(seed, meeting.is_rebuilt))
   play(edit meeting, pair, seed) catch e { exit_code = io.report(2, "five-floors: {e}") }
   Console.print("")
   Console.print(ending.closing(meeting, pair))

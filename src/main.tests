@@ -2,6 +2,7 @@
 // spelling.tests, with the three helpers below.
 import server/scenarios { becomes_true, run_command, start_command }
 import ./audit { audit_game }
+import ./briefing
 import ./inputs { Finished, input_for, typing }
 import ./model { Charge, Move }
 import ./outputs { between }
@@ -93,14 +94,14 @@ test "the minutes and the hints can be read at either question" with scenarios {
 
 test "help repeats the opening's rules, at either question" with scenarios {
   with_game(() => {
-    expect transcript("help\nl2\nhelp\n").count(report.rules(is_rebuilt: false)) == 3
+    expect transcript("help\nl2\nhelp\n").count(briefing.rules(is_rebuilt: false)) == 3
   })
 }
 
 test "a rebuilt meeting has its own rules and hints, at either question" with scenarios {
   with_game(() => {
     output = transcript("hint\nhelp\nl2\nhint\nhelp\nquit\n", 3, "--habits loud,counting")
-    expect output.count(report.rules(is_rebuilt: true)) == 3
+    expect output.count(briefing.rules(is_rebuilt: true)) == 3
     expect output.count(minutes.hints(is_rebuilt: true)) == 2
   })
 }

@@ -2,6 +2,7 @@
 import ./floors { Announcement, Floor, Side }
 import ./habits
 import ./meeting { Meeting, opener }
+import ./prose
 import ./report
 import ./stakes { Jolt }
 import ./sway
@@ -48,7 +49,7 @@ fn word(said: Announcement, is_first: Bool) -> Text {
 
 fn deed(jolt: Jolt, floor: Floor) -> Text {
   lie = if jolt.told_truth(floor) { " " } else { "*" }
-  "{letter(jolt.leans[Int(floor)])}{lie}{report.signed(jolt.gain(floor)).pad_start(3)}"
+  "{letter(jolt.leans[Int(floor)])}{lie}{prose.signed(jolt.gain(floor)).pad_start(3)}"
 }
 
 fn row(label: Str, last: Str, cell: fn(Floor) -> Text) -> Text {
