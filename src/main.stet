@@ -13,6 +13,7 @@ import ./meeting { Meeting, Speech }
 import ./minutes
 import ./rebuilt { Accusation, Pair }
 import ./remarks { Remarks }
+import ./replies
 import ./report
 
 // Play one storey of a pagoda, and bluff the other four about which way you'll lean.
@@ -65,7 +66,7 @@ claim before Meeting.rule_on(_, accusation, is_upheld) {
 }
 
 // A refusal is written from the figure that has just been worked out, and the meeting as it stands.
-claim before report.want_of_tiles(seen, needed) {
+claim before replies.want_of_tiles(seen, needed) {
   last Meeting.rule_on(state, _, _) returned :cannot_spare_fine(enough)
     and identical(seen, state)
     and needed == enough
@@ -122,13 +123,8 @@ spec fn rulings_stand(meeting: Meeting, earlier: Meeting) -> Bool {
 fn accuse(edit meeting: Meeting, pair: Pair, accusation: Accusation) {
   require meeting.is_rebuilt and not meeting.is_over()
 
-  Accusation { suspect, habit } = accusation
-  Console.print(match meeting.rule_on(accusation, pair.upholds(accusation)) {
-    :ruled(ruling) => report.ruling_line(ruling)
-    :already_found_out => "The {suspect} floor has been found out, and that is enough."
-    :already_dismissed => "It is already minuted that the {suspect} floor is not {habit}."
-    :cannot_spare_fine(needed) => report.want_of_tiles(meeting, needed)
-  })
+  answer = meeting.rule_on(accusation, pair.upholds(accusation))
+  Console.print(replies.to_accusation(meeting, accusation, answer))
 }
 
 // Returns the next command that isn't dealt with here, or none if the player has left.
@@ -144,11 +140,9 @@ fn ask(edit input: io.Reader, edit meeting: Meeting, pair: Pair, question: Str) 
       :minutes => Console.print(minutes.write_up(meeting))
       :hint => Console.print(minutes.hints(meeting.is_rebuilt))
       :help => Console.print(briefing.rules(meeting.is_rebuilt))
-      :unmentionable => Console.print("There is a long silence. The pillar writes nothing down.")
+      :unmentionable => Console.print(replies.silence)
       :accuse(accusation) if meeting.is_rebuilt => accuse(edit meeting, pair, accusation)
-      :bad_accusation if meeting.is_rebuilt => Console.print(
-        "Accuse the second or the fourth of a listed habit, as in \"accuse second wary\"."
-      )
+      :bad_accusation if meeting.is_rebuilt => Console.print(replies.bad_accusation)
       other => return other
     }
   }
@@ -157,17 +151,14 @@ fn ask(edit input: io.Reader, edit meeting: Meeting, pair: Pair, question: Str) 
 fn ask_announcement(edit input: io.Reader, edit meeting: Meeting, pair: Pair) -> Announcement? {
   require not meeting.is_over()
 
-  question = "Your announcement? (left or right, and 1 to 5 tiles)"
   loop {
     invariant rulings_stand(meeting, old meeting)
 
-    match try ask(edit input, edit meeting, pair, question) {
+    match try ask(edit input, edit meeting, pair, replies.announcement_question) {
       :announce(said) => return said
-      :lean(side) => Console.print("An opinion needs tiles behind it, as in \"{side} 2\".")
-      :bad_bid => Console.print(
-        "The standing orders allow only a side and a number from 1 to 5, as in \"left 2\"."
-      )
-      else => Console.print("The pillar cannot minute that. Try \"left 2\", or \"help\".")
+      :lean(side) => Console.print(replies.missing_bid(side))
+      :bad_bid => Console.print(replies.bad_bid)
+      else => Console.print(replies.not_an_announcement)
     }
   }
 }
@@ -178,10 +169,10 @@ fn ask_lean(edit input: io.Reader, edit meeting: Meeting, pair: Pair) -> Side? {
   loop {
     invariant rulings_stand(meeting, old meeting)
 
-    match try ask(edit input, edit meeting, pair, "Which way do you really lean? (left or right)") {
+    match try ask(edit input, edit meeting, pair, replies.lean_question) {
       :lean(side) => return side
-      :announce(_) | :bad_bid => Console.print("Bidding has closed. Just a side, please.")
-      else => Console.print("Upright is not on the agenda. Try \"left\", \"right\" or \"help\".")
+      :announce(_) | :bad_bid => Console.print(replies.late_bid)
+      else => Console.print(replies.not_a_lean)
     }
   }
 }

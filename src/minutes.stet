@@ -3,7 +3,7 @@ import ./floors { Announcement, Floor, Side }
 import ./habits
 import ./meeting { Meeting, opener }
 import ./prose
-import ./report
+import ./replies
 import ./stakes { Jolt }
 import ./sway
 
@@ -76,7 +76,7 @@ pub fn write_up(meeting: Meeting) -> Text {
 
   text.add(row("Tiles", "", floor => " {meeting.tiles[Int(floor)]}"))
   for ruling in meeting.rulings {
-    text.add("Jolt {ruling.jolt_index + 1}: {report.ruling_line(ruling)}\n")
+    text.add("Jolt {ruling.jolt_index + 1}: {replies.ruling_line(ruling)}\n")
   }
 
   text + key

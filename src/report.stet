@@ -1,10 +1,9 @@
-// Puts the state of the game into words.
+// Puts a jolt into words: its heading, its speeches and what came of it.
 import ./floors { Floor }
 import ./habits
-import ./meeting { Meeting, Ruling, Speech, fine, jolt_count }
+import ./meeting { Meeting, Speech, jolt_count }
 import ./picture
 import ./prose { dashed_heading, mention, paragraph, signed }
-import ./rebuilt { Accusation }
 import ./remarks
 import ./stakes { Jolt }
 import ./sway
@@ -27,26 +26,6 @@ pub fn speech_line(speech: Speech, remark: Text?) -> Text {
 
   ending = if remark is some(line) { "{words.pad_end(17)}\"{line}\"" } else { words }
   "  {speech.floor.title.pad_end(14)}{ending}"
-}
-
-pub fn ruling_line(ruling: Ruling) -> Text {
-  Accusation { suspect, habit } = ruling.accusation
-  tiles = ruling.payment().with_noun("tile", "tiles")
-  if ruling.is_upheld {
-    "Upheld. The {suspect} floor is {habit}, and pays you {tiles}."
-  } else {
-    "Dismissed. The {suspect} floor is not {habit}, and you pay it {tiles}."
-  }
-}
-
-// Refuses an accusation that would have been heard if the player had `needed` tiles.
-pub fn want_of_tiles(meeting: Meeting, needed: Int) -> Text {
-  is_last_jolt = meeting.jolts.size == jolt_count - 1
-  advice = if is_last_jolt { "" } else { " Fewer will do after this jolt." }
-  """
-    You cannot spare {fine} tiles for a fine, with the earthquake still to pay for.
-    You have {meeting.tiles[Int(Floor.third)]} tiles, and would need {needed}.{advice}
-    """
 }
 
 fn caption(jolt: Jolt, floor: Floor, tiles: Int) -> Text {
