@@ -36,24 +36,6 @@ fn is_found_out(rulings: [Ruling], suspect: Suspect) -> Bool {
   rulings.any(ruling => ruling.is_upheld and ruling.accusation.suspect == suspect)
 }
 
-// Returns the position of the player's speech about this jolt, among all of the meeting's speeches.
-spec fn your_turn(jolt_index: Int) -> Int { 5 * jolt_index + (7 - jolt_index % 5) % 5 }
-
-// Returns the most that a floor could still be made to pay, once this many jolts are settled. Fines
-// aren't counted, since an accusation is only heard if its fine can be spared.
-spec fn at_risk(speeches: [Speech], settled: Int, rulings: [Ruling], floor: Floor) -> Int {
-  in_jolts = 7 * (12 - settled)
-  match floor {
-    :ground | :top => in_jolts
-    :second => in_jolts + if is_found_out(rulings, :second) { 0 } else { 12 }
-    :fourth => in_jolts + if is_found_out(rulings, :fourth) { 0 } else { 12 }
-    :third => {
-      yours = speeches.get(your_turn(settled)) else return in_jolts
-      in_jolts - 7 + (yours.said.bid + 2)
-    }
-  }
-}
-
 pub type Meeting {
   pub readonly is_rebuilt: Bool,
   pub readonly tiles: [Int; 5] = [starting_tiles; 5],
@@ -64,7 +46,7 @@ pub type Meeting {
   // The total never changes.
   claim @tiles.sum() == 5 * starting_tiles
   // Every floor can afford to lose every jolt that's left, and to be found out, so nobody ever runs
-  // short.
+  // short. See the reserve against debt, below.
   claim every floor: Floor {
     @tiles[Int(floor)] >= at_risk(@speeches, @jolts.size, @rulings, floor)
   }
@@ -135,16 +117,19 @@ pub fn Meeting.hear(edit self, said: Announcement) {
   @speeches.push(Speech { floor, said })
 }
 
+// Returns a floor's position in the coming jolt's debate. That's how far it is above the opener,
+// going round from the top to the ground.
+fn Meeting.turn_of(self, floor: Floor) -> Int { (Int(floor) + 5 - Int(opener(@jolts.size))) % 5 }
+
 // Returns what each floor said about the coming jolt.
 pub fn Meeting.announcements(self) -> Announcements {
   require @all_have_spoken()
   claim every speech in @debate() { result[Int(speech.floor)] == speech.said }
   claim every floor: Floor { @debate().has(Speech { floor, said: result[Int(floor)] }) }
 
-  first = Int(opener(@jolts.size))
-  prove every floor: Floor { @debate()[(Int(floor) + 5 - first) % 5].floor == floor }
+  prove every floor: Floor { @debate()[@turn_of(floor)].floor == floor }
 
-  by_floor(floor => @debate()[(Int(floor) + 5 - first) % 5].said)
+  by_floor(floor => @debate()[@turn_of(floor)].said)
 }
 
 // Records the jolt, and moves the tiles.
@@ -174,16 +159,53 @@ pub fn Meeting.shake(edit self, leans: Leans) -> Jolt {
   jolt
 }
 
+// The reserve against debt. Each floor always holds what it could still be made to pay, so the
+// player may only risk a fine out of what's left over. `tiles_to_be_heard` works that out for the
+// game, and `rule_on` claims that it agrees with the spec functions here. They have their own
+// figures, and not the game's constants, so that one slip can't change both.
+
+// Returns the position of the player's speech about this jolt, among all of the meeting's speeches.
+spec fn your_turn(jolt_index: Int) -> Int {
+  your_height = 2
+  opener_height = jolt_index % 5
+  speakers_before_you = (your_height + 5 - opener_height) % 5
+  5 * jolt_index + speakers_before_you
+}
+
+// A loser pays its bid, and one more tile to each of at most two honest winners.
+spec fn worst_loss(bid: Int) -> Int { bid + 2 }
+
+// Returns the most that a floor could still be made to pay, once this many jolts are settled. Fines
+// aren't counted, since an accusation is only heard if its fine can be spared.
+spec fn at_risk(speeches: [Speech], settled: Int, rulings: [Ruling], floor: Floor) -> Int {
+  all_jolts = 12
+  largest_award = all_jolts  // A floor that's found out at once pays a tile for every jolt.
+  per_jolt = worst_loss(bid: 5)
+  unsettled = all_jolts - settled
+  in_jolts = per_jolt * unsettled
+  match floor {
+    :ground | :top => in_jolts
+    :second => in_jolts + if is_found_out(rulings, :second) { 0 } else { largest_award }
+    :fourth => in_jolts + if is_found_out(rulings, :fourth) { 0 } else { largest_award }
+    :third => {
+      // Once you've bid on the coming jolt, that bid limits what it can cost.
+      yours = speeches.get(your_turn(settled)) else return in_jolts
+      worst_loss(yours.said.bid) + per_jolt * (unsettled - 1)
+    }
+  }
+}
+
+// Says that a fine at this question could leave the player in debt, if they held this many tiles.
+spec fn could_run_short(meeting: Meeting, held: Int) -> Bool {
+  after_fine = held - 8
+  after_fine < at_risk(meeting.speeches, meeting.jolts.size, meeting.rulings, :third)
+}
+
 // Returns the tiles that would pay a fine, and all that the unsettled jolts could cost the player.
 // The coming one costs less if they've already made a low bid on it.
 fn Meeting.tiles_to_be_heard(self) -> Int {
   bid = @debate().first_where(speech => speech.floor is :third)?.said.bid else max_bid
   fine + max_loss * (jolt_count - @jolts.size) - (max_bid - bid)
-}
-
-// Says that a fine at this question could leave the player in debt, if they held this many tiles.
-spec fn could_run_short(meeting: Meeting, held: Int) -> Bool {
-  held - 8 < at_risk(meeting.speeches, meeting.jolts.size, meeting.rulings, :third)
 }
 
 // Records the ruling and moves the tiles, unless the accusation is refused.
