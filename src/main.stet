@@ -9,12 +9,13 @@ import ./commands { Command }
 import ./ending
 import ./floors { Announcement, Side }
 import ./habits
-import ./meeting { Meeting, Speech }
+import ./meeting { Meeting, Ruling, Speech }
 import ./minutes
 import ./rebuilt { Accusation, Pair }
 import ./remarks { Remarks }
 import ./replies
 import ./report
+import ./stakes { Jolt }
 
 // Play one storey of a pagoda, and bluff the other four about which way you'll lean.
 data Options {
@@ -47,10 +48,9 @@ claim before Meeting.shake(state, leans) {
     and leans == chosen
 }
 
-// The habits are chosen once. The floors lean by them all meeting, and the carpenter is told them.
+// The habits are chosen once, and the floors lean by them all meeting.
 claim before choose_pair(_, _) { not choose_pair called }
 claim before habits.leans(_, pair, _) { last choose_pair returned chosen and pair == chosen }
-claim before ending.closing(_, pair) { last choose_pair returned chosen and pair == chosen }
 
 // In an ordinary meeting, they're the two habits that those floors always had.
 claim before habits.leans(state, pair, _) { state.is_rebuilt or pair == rebuilt.original }
@@ -72,34 +72,9 @@ claim before replies.want_of_tiles(seen, needed) {
     and needed == enough
 }
 
-// Every ruling still stands at the ending, even if you leave.
-claim before ending.closing(ended, _) {
-  if Meeting.rule_on called {
-    last Meeting.rule_on(state, _, _) returned _ and ended.rulings == state.rulings
-  } else {
-    ended.rulings.is_empty()
-  }
-}
-
 // The reports are written from the jolt that has just happened, and the meeting as it stands.
 claim before report.aftermath(jolt, tiles, _) {
   last Meeting.shake(state, _) returned shaken and jolt == shaken and tiles == state.tiles
-}
-
-claim before ending.closing(ended, _) {
-  if Meeting.shake called {
-    last Meeting.shake(state, _) returned _ and ended.jolts == state.jolts
-  } else {
-    ended.jolts.is_empty()
-  }
-}
-
-// The meeting stops short of its twelve jolts only if you quit, or your input ends or fails.
-claim before ending.closing(ended, _) {
-  ended.jolts.size == 12
-    or (last io.Reader.read_line returned some(line) and commands.parse(line) is :quit)
-    or last io.Reader.read_line returned none
-    or io.Reader.read_line failed
 }
 
 // A remark is chosen for the speech or the jolt that has just happened.
@@ -111,12 +86,36 @@ claim before Remarks.on_speech(_, seen, speech) {
 
 claim before Remarks.on_jolt(_, jolt) { last Meeting.shake returned shaken and jolt == shaken }
 
-// Says that nothing but `rule_on` has changed the rulings since `earlier`.
-spec fn rulings_stand(meeting: Meeting, earlier: Meeting) -> Bool {
+// The carpenter is told the habits that were chosen.
+claim before ending.closing(_, pair) { last choose_pair returned chosen and pair == chosen }
+
+// Every jolt and every ruling still stands at the ending, even if you leave.
+claim before ending.closing(ended, _) { jolts_stand(ended, earlier: []) }
+claim before ending.closing(ended, _) { rulings_stand(ended, earlier: []) }
+
+// The meeting stops short of its twelve jolts only if you quit, or your input ends or fails.
+claim before ending.closing(ended, _) {
+  ended.jolts.size == 12
+    or (last io.Reader.read_line returned some(line) and commands.parse(line) is :quit)
+    or last io.Reader.read_line returned none
+    or io.Reader.read_line failed
+}
+
+// Says that nothing but `shake` has changed the jolts since they were `earlier`.
+spec fn jolts_stand(meeting: Meeting, earlier: [Jolt]) -> Bool {
+  if Meeting.shake called {
+    last Meeting.shake(state, _) returned _ and meeting.jolts == state.jolts
+  } else {
+    meeting.jolts == earlier
+  }
+}
+
+// Says that nothing but `rule_on` has changed the rulings since they were `earlier`.
+spec fn rulings_stand(meeting: Meeting, earlier: [Ruling]) -> Bool {
   if Meeting.rule_on called {
     last Meeting.rule_on(state, _, _) returned _ and meeting.rulings == state.rulings
   } else {
-    meeting.rulings == earlier.rulings
+    meeting.rulings == earlier
   }
 }
 
@@ -132,7 +131,7 @@ fn ask(edit input: io.Reader, edit meeting: Meeting, pair: Pair, question: Str) 
   require not meeting.is_over()
 
   loop {
-    invariant rulings_stand(meeting, old meeting)
+    invariant rulings_stand(meeting, old meeting.rulings)
 
     Console.print(question)
     match commands.parse(try input.read_line()) {
@@ -152,7 +151,7 @@ fn ask_announcement(edit input: io.Reader, edit meeting: Meeting, pair: Pair) ->
   require not meeting.is_over()
 
   loop {
-    invariant rulings_stand(meeting, old meeting)
+    invariant rulings_stand(meeting, old meeting.rulings)
 
     match try ask(edit input, edit meeting, pair, replies.announcement_question) {
       :announce(said) => return said
@@ -167,7 +166,7 @@ fn ask_lean(edit input: io.Reader, edit meeting: Meeting, pair: Pair) -> Side? {
   require not meeting.is_over()
 
   loop {
-    invariant rulings_stand(meeting, old meeting)
+    invariant rulings_stand(meeting, old meeting.rulings)
 
     match try ask(edit input, edit meeting, pair, replies.lean_question) {
       :lean(side) => return side
@@ -182,13 +181,8 @@ fn play(edit meeting: Meeting, pair: Pair, seed: Int) {
   var input = io.stdin(), rng = random.stream(seed, 0)
   var remarks = Remarks.new(random.stream(seed, 1))  // Editing a joke mustn't change a seed's game.
   while not meeting.is_over() {
-    invariant if Meeting.shake called {
-      last Meeting.shake(state, _) returned _ and meeting.jolts == state.jolts
-    } else {
-      meeting.jolts == old meeting.jolts
-    }
-
-    invariant rulings_stand(meeting, old meeting)
+    invariant jolts_stand(meeting, old meeting.jolts)
+    invariant rulings_stand(meeting, old meeting.rulings)
 
     Console.print("\n{report.heading(meeting)}")
     while meeting.next_speaker() is some(floor) {
