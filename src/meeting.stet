@@ -50,6 +50,8 @@ pub type Meeting {
   claim every floor: Floor {
     @tiles[Int(floor)] >= at_risk(@speeches, @jolts.size, @rulings, floor)
   }
+  // This follows from the claim above. It stays because the prover needs it in this form, to show
+  // that `ending.standings` is given no negative count.
   claim every floor: Floor { @tiles[Int(floor)] >= 0 }
   // You've lost at most 7 tiles for each jolt, and 8 for each dismissal.
   claim @tiles[2] >= 100 - 7 * @jolts.size - 8 * @rulings.count(ruling => not ruling.is_upheld)
@@ -144,7 +146,11 @@ pub fn Meeting.shake(edit self, leans: Leans) -> Jolt {
   jolt = Jolt { said: @announcements(), leans }
   proof stakes.tiles_only_change_hands(jolt)
   prove every floor: Floor { jolt.gain(floor) >= -jolt.said[Int(floor)].bid - 2 } by {
-    stakes.the_crowd_pays(jolt, floor)
+    if jolt.outcome(floor) is :lost {
+      stakes.a_loser_pays_exactly(jolt, floor)
+    } else {
+      stakes.the_crowd_pays(jolt, floor)
+    }
   }
 
   // `at_risk` looked at your speech, and no other floor's.
@@ -242,14 +248,12 @@ pub fn Meeting.rule_on(edit self, accusation: Accusation, is_upheld: Bool) -> An
     result is :ruled(_)
   }
 
-  // With the tiles that a refusal asks for you'd be heard, and with one fewer you wouldn't.
+  // With the tiles that a refusal asks for you'd be heard, and with one fewer you wouldn't. The
+  // meeting's first two fines can always be spared.
   claim if result is :cannot_spare_fine(enough) {
-    not could_run_short(old self, enough) and could_run_short(old self, enough - 1)
-  }
-
-  // The meeting's first two fines can always be spared.
-  claim if result is :cannot_spare_fine(_) {
-    (old @rulings).count(earlier => not earlier.is_upheld) >= 2
+    not could_run_short(old self, enough)
+      and could_run_short(old self, enough - 1)
+      and (old @rulings).count(earlier => not earlier.is_upheld) >= 2
   }
 
   if is_found_out(@rulings, accusation.suspect) { return :already_found_out }

@@ -95,12 +95,11 @@ pub proof fn tiles_only_change_hands(jolt: Jolt) {
   winners_empty_the_pot(jolt)
 }
 
-// This counts the leans itself, so that it doesn't rely on `outcome`.
+// This counts the leans itself, so that it doesn't rely on `outcome`. A floor with one or two leans
+// against it is a loser, which `a_loser_pays_exactly` covers.
 pub proof fn the_crowd_pays(jolt: Jolt, floor: Floor) {
   spec against = jolt.leans.count(lean => lean != jolt.leans[Int(floor)])
-  spec bid = jolt.said[Int(floor)].bid
   claim if against >= 3 { jolt.gain(floor) > 0 }
-  claim if 1 <= against <= 2 { -bid - against <= jolt.gain(floor) <= -bid }
   claim if against == 0 { jolt.gain(floor) == 0 }
 }
 
